@@ -1,0 +1,3 @@
+# Robots Between Classes
+
+An HTTP service that runs a nightly tournament for a class's berry-gathering robots.

@@ -1,0 +1,25 @@
+// Helpers for the scenes, which run the real server on a simulated network, disk and clock.
+import json
+import server/scenarios { Reply, TestClient, anonymous, as_user }
+import ./main
+
+pub fn with_server(scene: fn()) {
+  settings: List<Text> = [
+    "CLASS_CODE=blackberry-jam",
+    "TEACHER_NAME=teacher",
+    "TEACHER_PASSWORD=teacher password",
+  ]
+  scenarios.run(main.main, settings: settings, scene)
+}
+
+pub fn ask_to_join(name: Str, class_code: Str = "blackberry-jam") -> Reply {
+  form = json.object().put("name", name).put("password", "{name} password")
+  anonymous().post("/join", form.put("class_code", class_code).finish())
+}
+
+pub fn enroll(name: Str) -> TestClient { as_user(name).with_login(ask_to_join(name)) }
+
+pub fn log_in(name: Str) -> TestClient {
+  form = json.object().put("name", name).put("password", "{name} password")
+  as_user(name).with_login(anonymous().post("/login", form.finish()))
+}

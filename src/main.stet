@@ -1,0 +1,51 @@
+// A nightly tournament for a class's berry-gathering robots. NOTES.md lists the rules that must
+// always hold, and README.md says what checks each of them.
+
+import cores
+import settings
+import system
+import server/auth
+import server/config
+import server/http
+import server/members
+import server/saved_state
+import ./accounts { ClassCode }
+import ./state { database, teacher_role }
+
+fn add_routes(edit router: http.Router<Text>) {
+  accounts.add_routes(edit router)
+  router.health("/healthz", () => true)
+}
+
+fn sign_in(request: http.SignInRequest) -> auth.SignIn<Text> {
+  members.identify_caller(request, database.members())
+}
+
+pub fn main() {
+  system.private_file_modes()  // so that this machine's other users can't read what it saves
+  host = settings.host("HOST") else "127.0.0.1"
+  port = settings.port("PORT") else 8080
+  class_code = ClassCode { hash: config.secret_hash("CLASS_CODE") }
+  http_config = http.Config {
+    max_body: 65_536,
+    staff_role: teacher_role,
+    logged_params: ["student"],
+  }
+
+  // Check the settings first, since opening the data may upgrade it, and that can't be undone.
+  http_config.validate(host)
+  with saved_state.Store = database.open(), settings.Given = settings.give(class_code) {
+    members.add_admin_from_env("TEACHER_NAME", "TEACHER_PASSWORD", database, teacher_role)
+    cores.each(config.core_count(port), _ => {
+      http.serve(
+        host,
+        port,
+        http_config,
+        sign_in,
+        http.coded_errors,
+        add_routes,
+        store: database.upkeep(),
+      )
+    })
+  }
+}

@@ -1,0 +1,34 @@
+// The stored data, and the rules that every change to it follows.
+import server/saved_state { Tx }
+import server/store
+
+pub const teacher_role = 1
+pub const max_students = 200
+
+pub data Student { name: Text }
+
+pub type State {
+  pub students: store.Table<Text, Student> = store.Table(),  // by member id
+}
+
+pub State is store.Tables
+
+pub const database = saved_state.Database<State>.new()
+
+pub State is saved_state.Stored {
+  keeps_members = true
+
+  fn rules(before: State, after: State, edit tx: Tx) {
+    // A new table won't compile until it's listed here.
+    State { students } = after
+
+    is_own_seat = students.all_changes(before.students, (id, _, student) => {
+      if student is none { tx.role >= teacher_role } else { id == tx.user_id }
+    })
+
+    tx.guard_rule("students enroll themselves, and only the teacher removes them", is_own_seat)
+
+    has_room = students.size() <= max_students
+    tx.guard_rule("a class has at most 200 students", has_room, message: "The class is full.")
+  }
+}
