@@ -1,5 +1,6 @@
 // The field that a match is played on, and how it looks from each side.
 import random
+import ./senses { Offset }
 
 pub const width = 15
 pub const height = 9
@@ -28,9 +29,9 @@ pub fn Square.seen_from(self, side: Side) -> Square {
 pub fn Square.is_home_of(self, side: Side) -> Bool { @seen_from(side).x == 0 }
 
 // The square that far away by that side's compass, unless it's past the edge.
-pub fn Square.moved(self, side: Side, east: i8, south: i8) -> Square? {
+pub fn Square.moved(self, side: Side, offset: Offset) -> Square? {
   seen = @seen_from(side)
-  square_at(seen.x + east, seen.y + south)?.seen_from(side)
+  square_at(seen.x + offset.east, seen.y + offset.south)?.seen_from(side)
 }
 
 pub type Berries = Int where 0 <= it <= 3

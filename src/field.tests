@@ -17,7 +17,8 @@ expect grow(1) == grow(1) and grow(1) != grow(2)
 test "the east team's compass is turned round" {
   corner = Square { x: 14, y: 8 }
   expect corner.is_home_of(:east) and not corner.is_home_of(:west)
-  expect corner.moved(:east, 2, 1) == Square { x: 12, y: 7 }
-  expect corner.moved(:west, -2, -1) == Square { x: 12, y: 7 }
-  expect corner.moved(:east, -1, 0) is none and corner.moved(:west, 0, 1) is none
+  expect corner.moved(:east, Offset { east: 2, south: 1 }) == Square { x: 12, y: 7 }
+  expect corner.moved(:west, Offset { east: -2, south: -1 }) == Square { x: 12, y: 7 }
+  expect corner.moved(:east, Offset { east: -1, south: 0 }) is none
+  expect corner.moved(:west, Offset { east: 0, south: 1 }) is none
 }

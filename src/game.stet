@@ -1,0 +1,175 @@
+// One game: two teams on a field, a turn at a time.
+//
+// Replays aren't stored, but played again from the seed and the programs. So a change to how a game
+// goes, here or in the modules that this uses, has to keep the old way for matches already played.
+import random
+import ./brain { Action, Decision, Outcome, Plan }
+import ./field { Field, Side, Square, area }
+import ./language { Program }
+import ./movement
+import ./senses { Chalk, Memory, Occupant, Senses, Sighting, View, offset_of }
+
+pub const turn_count = 100
+pub const team_size = 3
+pub const robot_count = 2 * team_size
+pub const basket_size = 3
+
+// The west team's robots come first.
+pub type RobotId = Int where 0 <= it < robot_count
+
+pub fn side_of(id: RobotId) -> Side {
+  if id < team_size { :west } else { :east }
+}
+
+// A robot's number within its team.
+pub fn number_of(id: RobotId) -> Int { id % team_size + 1 }
+
+pub type Basket = Int where 0 <= it <= basket_size
+
+pub data Robot { memory: Memory = [0; 4], carrying: Basket = 0, was_bumped: Bool = false }
+
+// What came of a robot's turn.
+pub type Effect =
+  | moved
+  | hit_wall
+  | hit_robot
+  | picked
+  | no_berry
+  | basket_full
+  | delivered(Basket)
+  | not_home
+  | waited
+  | forfeited
+
+pub data RobotTurn { senses: Senses, decision: Decision, effect: Effect }
+
+type TurnsPlayed = Int where 0 <= it <= turn_count
+
+pub type Game {
+  seed: Int,
+  pub readonly turns_played: TurnsPlayed = 0,
+  pub readonly field: Field,
+  pub readonly places: List<Square>,  // by RobotId
+  pub readonly robots: [Robot; robot_count] = [Robot {}; robot_count],
+  pub readonly chalk: [[Chalk; area]; 2] = [[0; area]; 2],  // by Side, and then by square
+  pub readonly delivered: [Int; 2] = [0, 0],                // by Side
+} where places.size == robot_count
+  claim movement.are_apart(@places)
+
+pub fn Game.new(seed: Int) -> Game {
+  places = List.filled_by(robot_count, id => {
+    Square { x: 0, y: 2 * number_of(id) }.seen_from(side_of(id))
+  })
+
+  Game { seed, field: field.grow(seed), places }
+}
+
+pub fn Game.is_over(self) -> Bool { @turns_played == turn_count }
+
+// Every robot decides before any of them acts. The result is by RobotId.
+pub fn Game.play_turn(edit self, west: Program, east: Program) -> List<RobotTurn> {
+  require not @is_over()
+
+  sensed = List.filled_by(robot_count, id => @senses_of(id))
+  decisions = List.filled_by(robot_count, id => {
+    brain.decide(if side_of(id) is :west { west } else { east }, sensed[id])
+  })
+
+  effects = @carry_out(decisions.map(decision => decision.outcome))
+  @turns_played += 1
+  List.filled_by(robot_count, id => {
+    RobotTurn { senses: sensed[id], decision: decisions[id], effect: effects[id] }
+  })
+}
+
+fn Game.senses_of(self, id: RobotId) -> Senses {
+  // Each robot rolls its own dice each turn, so that no program can disturb another robot's luck.
+  var rng = random.stream(@seed, 1 + @turns_played * robot_count + id)
+  Senses {
+    view: View(offset => @look(id, @places[id].moved(side_of(id), offset))),
+    memory: @robots[id].memory,
+    carrying: @robots[id].carrying,
+    turn: @turns_played + 1,
+    robot: number_of(id),
+    was_bumped: @robots[id].was_bumped,
+    dice: 1 + rng.below(6),
+    luck: rng.below(12),
+  }
+}
+
+fn Game.look(self, id: RobotId, target: Square?) -> Sighting {
+  square = target else return Sighting { is_wall: true }
+  occupant: Occupant = match @places.find(square) {
+    none => :nobody
+    some(other) if other == id => :itself
+    some(other) => if side_of(other) == side_of(id) { :friend } else { :rival }
+  }
+
+  Sighting {
+    is_wall: @field.is_rock[square.index()],
+    is_home: square.is_home_of(side_of(id)),
+    has_berry: @field.berries[square.index()] > 0,
+    occupant,
+    chalk: @chalk[Int(side_of(id))][square.index()],
+  }
+}
+
+// Apart from moving, a robot only changes itself and the square that it's on. No two share a
+// square, so the order of this loop doesn't matter.
+fn Game.carry_out(edit self, outcomes: [Outcome]) -> List<Effect> {
+  require outcomes.size == robot_count
+
+  wishes = List.filled_by(robot_count, id => @wish(id, outcomes[id]))
+  ends = movement.settle(@places, wishes)
+  var effects = List<Effect>()
+  for id in 0..robot_count { effects.push(@act(id, outcomes[id], wishes[id], ends[id])) }
+
+  @places = ends
+  effects
+}
+
+// The square that a robot would end on if it had the field to itself.
+fn Game.wish(self, id: RobotId, outcome: Outcome) -> Square {
+  :acts(Plan { action: :step(direction), .. }) = outcome else return @places[id]
+  target = @places[id].moved(side_of(id), offset_of(direction)) else return @places[id]
+  if @field.is_rock[target.index()] { @places[id] } else { target }
+}
+
+fn Game.act(edit self, id: RobotId, outcome: Outcome, wish: Square, end: Square) -> Effect {
+  :acts(plan) = outcome else {
+    @robots[id].was_bumped = false
+    return :forfeited
+  }
+
+  start = @places[id]
+  effect: Effect = match plan.action {
+    :step(_) => if wish == start { :hit_wall } else if end == start { :hit_robot } else { :moved }
+    :pick => @pick(id)
+    :drop => @drop(id)
+    :wait => :waited
+  }
+
+  @chalk[Int(side_of(id))][start.index()] = plan.chalk
+  @robots[id].memory = plan.memory
+  @robots[id].was_bumped = effect is :hit_wall | :hit_robot
+  effect
+}
+
+fn Game.pick(edit self, id: RobotId) -> Effect {
+  at = @places[id].index()
+  if @field.berries[at] == 0 { return :no_berry }
+  if @robots[id].carrying == basket_size { return :basket_full }
+
+  @field.berries[at] -= 1
+  @robots[id].carrying += 1
+  :picked
+}
+
+fn Game.drop(edit self, id: RobotId) -> Effect {
+  if not @places[id].is_home_of(side_of(id)) { return :not_home }
+
+  berries = @robots[id].carrying
+  @robots[id].carrying = 0
+  @delivered[Int(side_of(id))] += berries
+  :delivered(berries)
+}
