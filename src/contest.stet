@@ -1,0 +1,95 @@
+// A match: two games on one field, with the students changing sides between them.
+import ./brain { Decision }
+import ./field { Side }
+import ./game { Game, RobotTurn, side_of }
+import ./language { Program }
+
+// The first student starts in the west.
+pub type Seat = first | second
+
+pub fn Seat.other(self) -> Seat {
+  if self is :first { :second } else { :first }
+}
+
+pub type GameNumber = Int where 1 <= it <= 2
+
+pub table side_for(seat: Seat, number: GameNumber) -> Side {
+  :first  | 1 => :west
+  :second | 2 => :west
+  _       | _ => :east
+}
+
+// Each student gets each side once, and the two are never on the same one.
+claim every seat: Seat { side_for(seat, 1) != side_for(seat, 2) }
+claim every number: GameNumber { side_for(:first, number) != side_for(:second, number) }
+
+// All that decides how a match goes. `programs` is by Seat.
+pub data Contest { seed: Int, programs: [Program; 2] }
+
+// Plays one game to its end, and shows `watch` the result of each turn. Scoring and replays both go
+// through here. The dice belong to the sides of the field, so each student gets the same luck.
+pub fn Contest.play_game(self, number: GameNumber, watch: fn(Game, [RobotTurn])) -> Game {
+  west: Seat = if side_for(:first, number) is :west { :first } else { :second }
+  var game = Game(@seed)
+  while not game.is_over() {
+    turns = game.play_turn(@programs[Int(west)], @programs[Int(west.other())])
+    watch(game, turns)
+  }
+
+  game
+}
+
+// How often robots got as far as a rule, and how often it then fired.
+pub data Usage { reached: Int = 0, fired: Int = 0 }
+
+// How one student's program did. `berries` is by game, and `usage` follows the program's lines.
+pub data Showing { berries: [Int; 2] = [0, 0], forfeits: Int = 0, usage: List<Usage> }
+
+pub fn Showing.total(self) -> Int { @berries[0] + @berries[1] }
+
+fn Showing.count(edit self, decision: Decision) {
+  if decision.outcome is :forfeits(_) { @forfeits += 1 }
+  for check in decision.checks {
+    @usage[check.line].reached += 1
+    if check.verdict is :fired { @usage[check.line].fired += 1 }
+  }
+}
+
+// The result is by Seat.
+pub fn Contest.play(self) -> [Showing; 2] {
+  var showings = [blank_showing(@programs[0]), blank_showing(@programs[1])]
+  for number in 1..=2 {
+    ended = @play_game(number, (_, turns) => {
+      for id, turn in turns {
+        seat: Seat = if side_for(:first, number) == side_of(id) { :first } else { :second }
+        showings[Int(seat)].count(turn.decision)
+      }
+    })
+
+    for seat in Seat.all {
+      showings[Int(seat)].berries[number - 1] = ended.delivered[Int(side_for(seat, number))]
+    }
+  }
+
+  showings
+}
+
+fn blank_showing(program: Program) -> Showing {
+  Showing { usage: List.filled(program.lines.size, Usage {}) }
+}
+
+pub table MatchResult | points: Int {
+  won                 | 2
+  drew                | 1
+  lost                | 0
+}
+
+pub fn result_for(mine: Showing, theirs: Showing) -> MatchResult {
+  if mine.total() > theirs.total() {
+    :won
+  } else if mine.total() == theirs.total() {
+    :drew
+  } else {
+    :lost
+  }
+}
