@@ -22,22 +22,22 @@ pub type Value =
   | chalk(Direction?)  // None is the robot's own square.
 
 pub table Operator | symbol: Str {
-  plus      | "+"
-  minus     | "-"
-  times     | "*"
-  divide    | "/"
-  remainder | "%"
+  plus             | "+"
+  minus            | "-"
+  times            | "*"
+  divide           | "/"
+  remainder        | "%"
 }
 
 pub type Expression = value(Value) | arithmetic(Value, Operator, Value)
 
 pub table Comparison | symbol: Str {
-  equal    | "="
-  unequal  | "!="
-  less     | "<"
-  at_most  | "<="
-  greater  | ">"
-  at_least | ">="
+  equal              | "="
+  unequal            | "!="
+  less               | "<"
+  at_most            | "<="
+  greater            | ">"
+  at_least           | ">="
 }
 
 pub type Question =

@@ -24,9 +24,20 @@ const conditions: List<Text> = [
 ]
 
 const actions: List<Text> = [
-  "move east", "move north", "move toward rival", "move toward berry", "move toward home", "pick",
-  "drop", "move randomly", "set a to a + 1, again", "mark dice, move east", "mark a * 3, pick",
-  "set b to turn * a, move west", "again", "fly",
+  "move east",
+  "move north",
+  "move toward rival",
+  "move toward berry",
+  "move toward home",
+  "pick",
+  "drop",
+  "move randomly",
+  "set a to a + 1, again",
+  "mark dice, move east",
+  "mark a * 3, pick",
+  "set b to turn * a, move west",
+  "again",
+  "fly",
 ]
 
 // A program of arbitrary rules, some of them faulty, on top of one that gets about.

@@ -5,7 +5,7 @@ pub const sight = 2  // squares in every direction
 const view_width = 2 * sight + 1
 const view_size = view_width * view_width
 
-pub type Memory = [Number; 4]  // by Slot
+pub type Memory = [Number; 4]            // by Slot
 pub type Chalk = Int where 0 <= it <= 9  // 0 is no mark.
 pub type Distance = Int where -sight <= it <= sight
 

@@ -3,7 +3,7 @@ import server/saved_state { Tx }
 import server/store
 
 pub const teacher_role = 1
-pub const max_students = 200
+pub const max_students = 100  // A night is paired in one change, which has about a second.
 
 pub data Student { name: Text }
 
@@ -29,6 +29,6 @@ pub State is saved_state.Stored {
     tx.guard_rule("students enroll themselves, and only the teacher removes them", is_own_seat)
 
     has_room = students.size() <= max_students
-    tx.guard_rule("a class has at most 200 students", has_room, message: "The class is full.")
+    tx.guard_rule("a class has at most 100 students", has_room, message: "The class is full.")
   }
 }

@@ -22,10 +22,10 @@ test "students enroll themselves, and only the teacher removes them" {
   expect not is_allowed("bo", state => state.students.remove("ann"))
 }
 
-test "a class has at most 200 students" {
+test "a class has at most 100 students" {
   is_full = each(false, true)
   var before = State {}, tx = saved_state.fake_tx("last", Moment.epoch())
-  for number in 0..if is_full { 200 } else { 199 } { enroll(edit before, "student {number}") }
+  for number in 0..if is_full { 100 } else { 99 } { enroll(edit before, "student {number}") }
 
   var after = copy before
   enroll(edit after, "last")

@@ -1,0 +1,116 @@
+import random
+
+fn class_of(points: [Int], met: [(Id, Id)] = []) -> List<Entrant> {
+  var class = points.map(total => {
+    Entrant { points: total, byes: 0, is_new: false, meetings: List.filled(points.size, 0) }
+  })
+
+  record_meetings(edit class, met)
+  class
+}
+
+fn record_meetings(edit class: List<Entrant>, pairs: [(Id, Id)]) {
+  for (one, other) in pairs {
+    class[one].meetings[other] += 1
+    class[other].meetings[one] += 1
+  }
+}
+
+expect pair([]) == Pairing { pairs: [], bye: none }
+expect pair(class_of([0])) == Pairing { pairs: [], bye: 0 }
+expect pair(class_of([0, 9, 1, 8])).pairs == [(1, 3), (2, 0)]
+expect pair(class_of([9, 8, 1, 0], met: [(0, 1)])).pairs == [(0, 2), (1, 3)]
+
+test "the leaders are split up if that spares the last two a rematch" {
+  expect pair(class_of([9, 8, 1, 0], met: [(2, 3)])).pairs == [(0, 2), (1, 3)]
+}
+
+test "the bye goes to the lowest ranked who has had fewest, and last to a newcomer" {
+  var class = class_of([4, 2, 0])
+  expect pair(class).bye == 2
+  class[2].byes = 1
+  expect pair(class).bye == 1
+  class[1].is_new = true
+  expect pair(class).bye == 0
+}
+
+test "a student takes a second bye if that's the only way to avoid a rematch" {
+  var class = class_of([4, 2, 0], met: [(0, 1), (0, 2)])
+  class[0].byes = 1
+  expect pair(class) == Pairing { pairs: [(1, 2)], bye: 0 }
+}
+
+test "once everyone has met, the class goes round again" {
+  var class = class_of([6, 4, 2, 0])
+  for _ in 0..9 { record_meetings(edit class, pair(class).pairs) }
+  expect class[0].meetings == [0, 3, 3, 3] and class[1].meetings == [3, 0, 3, 3]
+}
+
+// Tries every way to pair `left`, with one sitting out if there's an odd number.
+fn fewest_rematches(class: [Entrant], left: [Id]) -> Int {
+  if left.size < 2 { return 0 }
+
+  var fewest = if left.size % 2 == 1 { fewest_rematches(class, left[1..]) } else { left.size }
+  for other in left[1..] {
+    rest = fewest_rematches(class, left[1..].filter(id => id != other))
+    fewest = min(fewest, rest + if class[left[0]].meetings[other] > 0 { 1 } else { 0 })
+  }
+
+  fewest
+}
+
+fn expect_best_pairing(class: [Entrant]) {
+  everyone: List<Id> = List.filled_by(class.size, id => id)
+  Pairing { pairs, bye } = pair(class)
+  var seated = pairs.flat_map(((one, other)) => [one, other])
+  if bye is some(id) { seated.push(id) }
+  expect seated.sorted() == everyone
+
+  rematches = pairs.count(((one, other)) => class[one].meetings[other] > 0)
+  expect rematches == fewest_rematches(class, everyone)
+}
+
+test "every history of up to six students gets the fewest rematches there could be" {
+  size = each(2..=6)
+  var possible = List<(Id, Id)>()
+  for one in 0..size {
+    for other in 0..one { possible.push((one, other)) }
+  }
+
+  for history in 0..1 << possible.size {
+    var class = class_of(List.filled(size, 0))
+    for bit, met in possible {
+      if ((history >> bit) & 1) == 1 { record_meetings(edit class, [met]) }
+    }
+
+    expect_best_pairing(class)
+  }
+}
+
+test "larger classes get the fewest rematches too" (seed: Int) {
+  var rng = random.new(seed)
+  var class = class_of(List.filled_by(rng.between(7, 10), _ => rng.below(6)))
+  crowding = rng.float()
+  for one in 0..class.size {
+    class[one].byes = rng.below(3)
+    class[one].is_new = rng.chance(0.2)
+    for other in 0..one {
+      for _ in 0..2 {
+        if rng.chance(crowding) { record_meetings(edit class, [(one, other)]) }
+      }
+    }
+  }
+
+  expect_best_pairing(class)
+}
+
+test "a full class avoids rematches when the nearest opponent is always the wrong one" {
+  // The lower half have all met each other, so each of them needs someone from the upper half.
+  var class = class_of(List.filled_by(100, id => 100 - id))
+  for one in 50..100 {
+    for other in 50..one { record_meetings(edit class, [(one, other)]) }
+  }
+
+  pairs = pair(class).pairs
+  expect pairs.size == 50 and pairs.all(((higher, lower)) => lower == higher + 50)
+}
