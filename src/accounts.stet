@@ -78,6 +78,7 @@ fn remove_student(teacher: Staff<Text>, request: Request, student: Str) -> Respo
     if not state.students.has(student) { fail error.not_found() }
     members.remove_account(edit tx, student, members.as_staff(teacher), database)
     state.students.remove(student)
+    state.programs.remove(student)
     http.empty(204)
   })
 }

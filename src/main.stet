@@ -8,12 +8,19 @@ import server/auth
 import server/config
 import server/http
 import server/members
+import server/private_rows
 import server/saved_state
+import ./access
 import ./accounts { ClassCode }
+import ./programs
 import ./state { database, teacher_role }
+
+// A stored program can only be opened through these, whose own claims say for whom.
+claim never uses private_rows.read_as except [access.as_student, access.as_teacher]
 
 fn add_routes(edit router: http.Router<Text>) {
   accounts.add_routes(edit router)
+  programs.add_routes(edit router)
   router.health("/healthz", () => true)
 }
 

@@ -5,7 +5,14 @@ import server/scenarios
 import ./classroom { enroll, log_in, with_server }
 
 fn set_up_student(name: Str) -> Customer {
-  Customer { people: [enroll(name)], staff: [log_in("teacher")], staff_only: ["/students/*"] }
+  (student, spare) = (enroll(name), log_in(name))
+  _ = student.put("/program", "always {name}", :text)
+  Customer {
+    people: [student],
+    staff: [log_in("teacher")],
+    staff_only: ["/students/*"],
+    leavers: [(spare, spare.new_request("POST", "/logout", ""))],
+  }
 }
 
 test "each route keeps students apart" with scenarios {

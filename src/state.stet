@@ -1,4 +1,5 @@
 // The stored data, and the rules that every change to it follows.
+import server/private_rows { Private }
 import server/saved_state { Tx }
 import server/store
 
@@ -7,8 +8,13 @@ pub const max_students = 100  // A night is paired in one change, which has abou
 
 pub data Student { name: Text }
 
+pub type Source = Text where it.size <= 8_000 and it.lines().size <= 100
+
+pub data Submission { source: Source }
+
 pub type State {
-  pub students: store.Table<Text, Student> = store.Table(),  // by member id
+  pub students: store.Table<Text, Student> = store.Table(),              // by member id
+  pub programs: store.Table<Text, Private<Submission>> = store.Table(),  // by student
 }
 
 pub State is store.Tables
@@ -20,7 +26,7 @@ pub State is saved_state.Stored {
 
   fn rules(before: State, after: State, edit tx: Tx) {
     // A new table won't compile until it's listed here.
-    State { students } = after
+    State { students, programs } = after
 
     is_own_seat = students.all_changes(before.students, (id, _, student) => {
       if student is none { tx.role >= teacher_role } else { id == tx.user_id }
@@ -30,5 +36,12 @@ pub State is saved_state.Stored {
 
     has_room = students.size() <= max_students
     tx.guard_rule("a class has at most 100 students", has_room, message: "The class is full.")
+
+    is_own_program = programs.all_changes(before.programs, (id, _, program) => match program {
+      some(stored) => id == tx.user_id and stored.owner == id
+      none => id == tx.user_id or not students.has(id)
+    })
+
+    tx.guard_rule("only its student changes a program, until they're removed", is_own_program)
   }
 }

@@ -5,6 +5,7 @@
 fn is_allowed(user_id: Str, make_edit: fn(edit State)) -> Bool {
   var before = State {}
   for name in ["ann", "bo"] { enroll(edit before, name) }
+  before.programs.put("ann", program_of("ann"))
 
   role = if user_id == "teacher" { teacher_role } else { 0 }
   var after = copy before, tx = saved_state.fake_tx(user_id, Moment.epoch(), role)
@@ -14,6 +15,10 @@ fn is_allowed(user_id: Str, make_edit: fn(edit State)) -> Bool {
 }
 
 fn enroll(edit state: State, name: Str) { state.students.put(name, Student { name }) }
+
+fn program_of(owner: Str, source: Source = "always wait") -> Private<Submission> {
+  Private(owner, Submission { source })
+}
 
 test "students enroll themselves, and only the teacher removes them" {
   expect is_allowed("cy", state => enroll(edit state, "cy"))
@@ -31,4 +36,14 @@ test "a class has at most 100 students" {
   enroll(edit after, "last")
   saved_state.run_rules(before, after, edit tx)
   expect (tx.broken_rule is not none) == is_full
+}
+
+test "only its student changes a program, until they're removed" {
+  expect is_allowed("bo", state => state.programs.put("bo", program_of("bo")))
+  expect is_allowed("ann", state => state.programs.remove("ann"))
+  expect not is_allowed("bo", state => state.programs.put("bo", program_of("ann")))
+
+  other = each("bo", "teacher", "")
+  expect not is_allowed(other, state => state.programs.put("ann", program_of("ann", "")))
+  expect not is_allowed(other, state => state.programs.remove("ann"))
 }

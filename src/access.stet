@@ -1,0 +1,31 @@
+// Who may read whose programs. Handlers look inside a stored program only through this module.
+import error
+import server/http { SignedIn, Staff }
+import server/private_rows { Private, Reader }
+import ./state { Source, State, Submission }
+
+// Leave to see one student's work.
+pub check Viewer { reader: Reader }
+
+pub fn as_student(state: State, caller: SignedIn<Text>) -> Viewer {
+  claim if succeeds { result.reader.owner == caller.id }
+
+  if not state.students.has(caller.id) { fail error.forbidden("only a student can do this") }
+  Viewer { reader: private_rows.read_as(caller.id) }
+}
+
+// The teacher may see the work of anyone in the class.
+pub fn as_teacher(state: State, _teacher: Staff<Text>, student: Str) -> Viewer {
+  claim if succeeds { result.reader.owner == student }
+
+  if not state.students.has(student) { fail error.not_found() }
+  Viewer { reader: private_rows.read_as(student) }
+}
+
+pub fn Viewer.student(self) -> Str { @reader.owner }
+
+pub fn Viewer.open(self, stored: Private<Submission>) -> Source {
+  claim if succeeds { stored.owner == @reader.owner }
+
+  error.found(stored.read(@reader)?.source)
+}

@@ -1,0 +1,49 @@
+import server/scenarios { kill, start }
+import ./classroom { enroll, log_in, with_server }
+
+test "a program is saved with its problems, replaced and withdrawn" with scenarios {
+  with_server(() => {
+    ann = enroll("ann")
+    expect ann.get("/program").status() == 404
+
+    checked = ann.put("/program", "# Mine\nif here is berry then pick\nalways fly", :text)
+    expect checked.int_at("rule_count") == 1 and checked.int_at("problems.0.line") == 3
+    expect checked.text_at("problems.0.message").ends_with(`but found "fly".`)
+
+    expect ann.put("/program", "always wait", :text).int_at("problems.size") == 0
+    kill()
+    start([])
+    expect ann.get("/program").text_at("source") == "always wait"
+
+    expect ann.delete("/program").status() == 204
+    expect ann.get("/program").status() == 404 and ann.delete("/program").status() == 404
+  })
+}
+
+test "what's too long or isn't text is refused, and the last program stays" with scenarios {
+  with_server(() => {
+    ann = enroll("ann")
+    expect ann.put("/program", "#".repeat(8_000), :text).status() == 200
+    expect ann.put("/program", "always wait\n".repeat(100), :text).status() == 200
+
+    expect ann.put("/program", "#".repeat(8_001), :text).status() == 413
+    expect ann.put("/program", "always wait\n".repeat(101), :text).status() == 413
+    expect ann.call_with_bytes("PUT", "/program", [0xff]).status() == 400
+    expect ann.get("/program").int_at("rule_count") == 100
+  })
+}
+
+test "the teacher reads programs but has none, and a student reads only their own" with scenarios {
+  with_server(() => {
+    (teacher, ann, bo) = (log_in("teacher"), enroll("ann"), enroll("bo"))
+    _ = ann.put("/program", "always pick", :text)
+    id = teacher.get("/students").text_at("students.0.id")
+
+    expect teacher.get("/students/{id}/program").text_at("source") == "always pick"
+    expect teacher.put("/program", "always pick", :text).status() == 403
+    expect bo.get("/students/{id}/program").status() == 403
+
+    expect teacher.delete("/students/{id}").status() == 204
+    expect scenarios.stored_rows("programs").is_empty()
+  })
+}
