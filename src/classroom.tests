@@ -3,11 +3,14 @@ import json
 import server/scenarios { Reply, TestClient, anonymous, as_user }
 import ./main
 
-pub fn with_server(scene: fn()) {
+pub fn with_server(scene: fn()) { with_server_in("UTC", scene) }
+
+pub fn with_server_in(time_zone: Str, scene: fn()) {
   settings: List<Text> = [
     "CLASS_CODE=blackberry-jam",
     "TEACHER_NAME=teacher",
     "TEACHER_PASSWORD=teacher password",
+    "TIME_ZONE={time_zone}",
   ]
   scenarios.run(main.main, settings: settings, scene)
 }
@@ -22,4 +25,16 @@ pub fn enroll(name: Str) -> TestClient { as_user(name).with_login(ask_to_join(na
 pub fn log_in(name: Str) -> TestClient {
   form = json.object().put("name", name).put("password", "{name} password")
   as_user(name).with_login(anonymous().post("/login", form.finish()))
+}
+
+pub fn enter(name: Str, source: Str) -> TestClient {
+  student = enroll(name)
+  expect student.put("/program", source, :text).status() == 200
+  student
+}
+
+// Has the teacher start a night, and waits for its matches.
+pub fn play_night(teacher: TestClient) {
+  expect teacher.post("/nights", "").status() == 201
+  scenarios.wait(3s)
 }

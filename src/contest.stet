@@ -78,11 +78,7 @@ fn blank_showing(program: Program) -> Showing {
   Showing { usage: List.filled(program.lines.size, Usage {}) }
 }
 
-pub table MatchResult | points: Int {
-  won                 | 2
-  drew                | 1
-  lost                | 0
-}
+pub type MatchResult = won | drew | lost
 
 pub fn result_for(mine: Showing, theirs: Showing) -> MatchResult {
   if mine.total() > theirs.total() {

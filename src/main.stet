@@ -4,6 +4,8 @@
 import cores
 import settings
 import system
+import tzdata
+import zone { Zone }
 import server/auth
 import server/config
 import server/http
@@ -12,15 +14,23 @@ import server/private_rows
 import server/saved_state
 import ./access
 import ./accounts { ClassCode }
+import ./nights
 import ./programs
+import ./standings
 import ./state { database, teacher_role }
 
-// A stored program can only be opened through these, whose own claims say for whom.
-claim never uses private_rows.read_as except [access.as_student, access.as_teacher]
+// A stored program can only be opened through these, which say for whom.
+claim never uses private_rows.read_as except [
+  access.as_student,
+  access.as_teacher,
+  access.contest_for,
+]
 
-fn add_routes(edit router: http.Router<Text>) {
+fn add_routes(edit router: http.Router<Text>, local: Zone) {
   accounts.add_routes(edit router)
   programs.add_routes(edit router)
+  nights.add_routes(edit router, local)
+  standings.add_routes(edit router)
   router.health("/healthz", () => true)
 }
 
@@ -32,6 +42,8 @@ pub fn main() {
   system.private_file_modes()  // so that this machine's other users can't read what it saves
   host = settings.host("HOST") else "127.0.0.1"
   port = settings.port("PORT") else 8080
+  local = settings.parsed("TIME_ZONE", name => tzdata.load(name), "a zone such as Europe/Berlin")
+    else Zone.new_utc()
   class_code = ClassCode { hash: config.secret_hash("CLASS_CODE") }
   http_config = http.Config {
     max_body: 65_536,
@@ -50,7 +62,7 @@ pub fn main() {
         http_config,
         sign_in,
         http.coded_errors,
-        add_routes,
+        router => add_routes(edit router, local),
         store: database.upkeep(),
       )
     })

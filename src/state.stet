@@ -2,6 +2,7 @@
 import server/private_rows { Private }
 import server/saved_state { Tx }
 import server/store
+import ./history { Match, MatchIndexes, MatchKey, Night, NightIndexes }
 
 pub const teacher_role = 1
 pub const max_students = 100  // A night is paired in one change, which has about a second.
@@ -13,8 +14,13 @@ pub type Source = Text where it.size <= 8_000 and it.lines().size <= 100
 pub data Submission { source: Source }
 
 pub type State {
-  pub students: store.Table<Text, Student> = store.Table(),              // by member id
+  pub students: store.Table<Text, Student> = store.Table(),  // by member id
   pub programs: store.Table<Text, Private<Submission>> = store.Table(),  // by student
+  pub nights: store.Table<Int, Night, store.InMemory, NightIndexes> = store.Table(),  // from 1
+  pub matches: store.Table<MatchKey, Match, store.InMemory, MatchIndexes> = store.Table(),
+
+  // Each program as it was when a night began, by night and student.
+  pub entries: store.Table<(Int, Text), Private<Submission>> = store.Table(),
 }
 
 pub State is store.Tables
@@ -23,10 +29,11 @@ pub const database = saved_state.Database<State>.new()
 
 pub State is saved_state.Stored {
   keeps_members = true
+  keeps_jobs = true
 
   fn rules(before: State, after: State, edit tx: Tx) {
     // A new table won't compile until it's listed here.
-    State { students, programs } = after
+    State { students, programs, nights, matches, entries } = after
 
     is_own_seat = students.all_changes(before.students, (id, _, student) => {
       if student is none { tx.role >= teacher_role } else { id == tx.user_id }
@@ -43,5 +50,31 @@ pub State is saved_state.Stored {
     })
 
     tx.guard_rule("only its student changes a program, until they're removed", is_own_program)
+
+    is_history_kept = nights.all_old_rows(before.nights, _ => false)
+      and entries.all_old_rows(before.entries, _ => false)
+      and matches.all_changes(before.matches, (key, was, now) => match was {
+        none => not before.nights.has(key.0)
+        some(row) => is_first_scoring(row, now)
+      })
+
+    tx.guard_rule("a night is drawn once, and a match is scored once", is_history_kept)
+
+    is_everyone_drawn = nights.all_changes(before.nights, (number, _, night) => {
+      programs.all().keys().all(student => {
+        byes = if night?.bye == student { 1 } else { 0 }
+        entries.get((number, student)) == programs.get(student)
+          and matches.count_by(it => it.seats, (student, number)) + byes == 1
+      })
+    })
+
+    tx.guard_rule("each program is entered, and gets one match or the bye", is_everyone_drawn)
   }
+}
+
+fn is_first_scoring(was: Match, now: Match?) -> Bool {
+  was.progress is :due(_)
+    and now is some(row)
+    and row.students == was.students
+    and row.seed == was.seed
 }

@@ -1,11 +1,15 @@
 // These tests break each rule in `State.rules` on purpose. The routes never do, so nothing else
 // would notice if a rule were weakened or removed.
+import ./contest { Showing }
 
-// Returns whether the rules let `user_id` make this edit to a class that has Ann and Bo in it.
+// Returns whether the rules let `user_id` make this edit to a class of Ann and Bo, whose first
+// match has been played and whose second is due.
 fn is_allowed(user_id: Str, make_edit: fn(edit State)) -> Bool {
   var before = State {}
   for name in ["ann", "bo"] { enroll(edit before, name) }
   before.programs.put("ann", program_of("ann"))
+  draw(edit before, 1, played)
+  draw(edit before, 2, unplayed)
 
   role = if user_id == "teacher" { teacher_role } else { 0 }
   var after = copy before, tx = saved_state.fake_tx(user_id, Moment.epoch(), role)
@@ -46,4 +50,46 @@ test "only its student changes a program, until they're removed" {
   other = each("bo", "teacher", "")
   expect not is_allowed(other, state => state.programs.put("ann", program_of("ann", "")))
   expect not is_allowed(other, state => state.programs.remove("ann"))
+}
+
+const unplayed = Match { students: ["ann", "bo"], seed: 1, progress: :due(Moment.epoch()) }
+
+const played = Match {
+  ..unplayed,
+  progress: :played([Showing { usage: [] }, Showing { usage: [] }]),
+}
+
+// Enters Ann in a night, and gives her this match or the bye, or both or neither.
+fn draw(edit state: State, night: Int, row: Match?, bye: Text? = none) {
+  state.nights.put(night, Night { started_at: Moment.epoch(), bye })
+  state.entries.put((night, "ann"), program_of("ann"))
+  if row is some(paired) { state.matches.put((night, 0), paired) }
+}
+
+test "each program is entered, and gets one match or the bye" {
+  expect is_allowed("", state => draw(edit state, 3, unplayed))
+  expect is_allowed("", state => draw(edit state, 3, none, bye: "ann"))
+  expect not is_allowed("", state => draw(edit state, 3, none))
+  expect not is_allowed("", state => draw(edit state, 3, unplayed, bye: "ann"))
+  expect not is_allowed("", state => {
+    draw(edit state, 3, unplayed)
+    state.entries.put((3, "ann"), program_of("ann", "always pick"))
+  })
+}
+
+test "a night is drawn once, and a match is scored once" {
+  expect is_allowed("", state => state.matches.put((2, 0), played))
+  expect not is_allowed("", state => state.matches.put((2, 0), Match { ..played, seed: 2 }))
+  expect not is_allowed("", state => state.matches.put((1, 0), unplayed))
+  expect not is_allowed("", state => state.matches.remove((2, 0)))
+  expect not is_allowed("", state => state.entries.put((1, "ann"), program_of("ann", "")))
+  expect not is_allowed("", state => state.nights.put(1, Night {
+    started_at: Moment.epoch(),
+    bye: "bo",
+  }))
+
+  expect not is_allowed("", state => state.matches.put((2, 1), Match {
+    ..unplayed,
+    students: ["cy", "di"],
+  }))
 }

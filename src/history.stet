@@ -1,0 +1,45 @@
+// The rows that record nights and matches. Records and who has met whom are counted from their
+// indexes, so there's no second copy to drift.
+import server/store
+import ./contest { Seat, Showing }
+
+pub data Night { started_at: Moment, bye: Text? }
+pub data NightIndexes { bye: store.Index<Text> }
+
+pub NightIndexes is store.Indexes<Int, Night> {
+  fn add_keys(edit self, _number: Int, night: Night) {
+    if night.bye is some(student) { @bye.add(student) }
+  }
+}
+
+// The night's number, and the match's place within that night.
+pub type MatchKey = (Int, Int)
+
+pub type Progress = due(Moment) | played([Showing; 2])
+
+// The students and their showings are by Seat.
+pub data Match { students: [Text; 2], seed: Int, progress: Progress }
+
+pub fn Match.student(self, seat: Seat) -> Str { @students[Int(seat)] }
+
+pub data MatchIndexes {
+  seats: store.Index<(Text, Int)>,      // a student and a night
+  meetings: store.Index<(Text, Text)>,  // a student and their opponent
+  results: store.Index<(Text, Text)>,   // a student and the name of a MatchResult
+  due: store.Due,
+}
+
+pub MatchIndexes is store.Indexes<MatchKey, Match> {
+  fn add_keys(edit self, key: MatchKey, row: Match) {
+    if row.progress is :due(time) { @due.add(time) }
+    for seat in Seat.all {
+      student = row.student(seat)
+      @seats.add_unique((student, key.0))
+      @meetings.add((student, row.student(seat.other())))
+      if row.progress is :played(showings) {
+        result = contest.result_for(showings[Int(seat)], showings[Int(seat.other())])
+        @results.add((student, result.name))
+      }
+    }
+  }
+}

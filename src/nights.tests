@@ -1,0 +1,121 @@
+import tasks
+import server/private_rows { Private }
+import server/scenarios { TestClient, day, kill, move_clock, start, wait }
+import ./classroom { enroll, enter, log_in, play_night, with_server, with_server_in }
+import ./samples { forager }
+import ./state { Submission }
+
+// Each row is a name, and then points, wins, draws, losses and byes.
+fn table_of(client: TestClient) -> List<Text> {
+  reply = client.get("/standings")
+  List.filled_by(reply.int_at("standings.size"), row => {
+    columns = ["name", "points", "won", "drew", "lost", "byes"]
+    columns.map(column => reply.text_at("standings.{row}.{column}")).join(" ")
+  })
+}
+
+test "a night is played at two in the class's time zone, by those who have a program"
+    with scenarios {
+  with_server_in("America/New_York", () => {  // It's just after four in the morning there.
+    (ann, _, _) = (enter("ann", forager), enter("bo", "always fly"), enroll("cy"))
+    wait(21h + 50m)
+    expect table_of(ann) == ["ann 0 0 0 0 0", "bo 0 0 0 0 0", "cy 0 0 0 0 0"]
+    wait(20m)
+    expect table_of(ann) == ["ann 2 1 0 0 0", "bo 0 0 0 1 0", "cy 0 0 0 0 0"]
+    wait(day)
+    expect table_of(ann)[0] == "ann 4 2 0 0 0"
+  })
+}
+
+test "a server that was down for some nights plays one when it's back" with scenarios {
+  with_server(() => {
+    (ann, _) = (enter("ann", ""), enter("bo", ""))
+    kill()
+    move_clock(day * 3)
+    start([])
+    wait(1m)
+    expect table_of(ann) == ["ann 1 0 1 0 0", "bo 1 0 1 0 0"]
+  })
+}
+
+test "a lone student plays no night, and only the teacher starts an extra one" with scenarios {
+  with_server(() => {
+    ann = enter("ann", forager)
+    expect log_in("teacher").post("/nights", "").text_at("error") == "too_few_programs"
+    expect ann.post("/nights", "").status() == 403
+    wait(day)
+    expect table_of(ann) == ["ann 0 0 0 0 0"]
+  })
+}
+
+test "three students each meet the others and take a bye in three nights" with scenarios {
+  with_server(() => {
+    (ann, _, _) = (enter("ann", forager), enter("bo", "always again"), enter("cy", ""))
+    teacher = log_in("teacher")
+    for _ in 0..3 { play_night(teacher) }
+    expect table_of(ann) == ["ann 5 2 0 0 1", "bo 2 0 1 1 1", "cy 2 0 1 1 1"]
+  })
+}
+
+test "winners meet winners on the second night, and nobody meets twice" {
+  var state = State {}, tx = saved_state.fake_tx("", Moment.epoch())
+  for (name, source) in [("ann", forager), ("bo", samples.wanderer), ("cy", ""), ("di", forager)] {
+    state.programs.put(name, Private(name, Submission { source }))
+  }
+
+  for (place, students) in [(0, ["ann", "cy"]), (1, ["bo", "di"])] {
+    for name in students {
+      state.entries.put((1, name), state.programs.get(name) else panic("it's in"))
+    }
+
+    state.matches.put((1, place), Match {
+      students: [students[0], students[1]],
+      seed: 1,
+      progress: :due(tx.now),
+    })
+
+    play_match(edit state, edit tx, (1, place))
+  }
+
+  state.nights.put(1, Night { started_at: tx.now, bye: none })
+  expect start_night(edit state, tx.now) == 2 and start_night(edit state, tx.now) == 3
+  expect state.matches.get((2, 0))?.students.sorted() == ["ann", "di"]
+  for other in ["bo", "cy", "di"] {
+    expect state.matches.count_by(it => it.meetings, ("ann", other)) == 1
+  }
+}
+
+test "whatever fails, a night's matches are each counted once" with scenarios {
+  set_time_limit(5m)
+  with_server(() => {
+    for name in ["ann", "bo", "cy", "di"] { _ = enter(name, "") }
+    teacher = log_in("teacher").with_header("idempotency-key", "tonight")
+    simulate(() => {
+      _ = teacher.post("/nights", "")
+      wait(3s)
+    })
+
+    expect teacher.post("/nights", "").int_at("night") == 1
+    wait(2m)
+    expect table_of(teacher).all(row => row.ends_with(" 1 0 1 0 0"))
+  })
+}
+
+test "a night starts cleanly while students change their programs" with scenarios {
+  set_time_limit(5m)
+  with_server(() => {
+    (ann, _, cy, teacher) = (enter("ann", ""), enter("bo", ""), enter("cy", ""), log_in("teacher"))
+    statuses = simulate(only: [], () => tasks.map_index(3, task => match task {
+      0 => teacher.post("/nights", "").status()
+      1 => ann.put("/program", "always pick", :text).status()
+      else => cy.delete("/program").status()
+    }))
+
+    wait(3s)
+    expect statuses == [201, 200, 204]
+    rows = table_of(teacher)
+    expect rows.count(row => row.ends_with(" 1 0 1 0 0")) == 2
+    expect rows.count(row => row.ends_with(" 1 0 0 0 1"))
+      == scenarios.stored_rows("entries").size - 2
+  })
+}
