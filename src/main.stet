@@ -16,6 +16,7 @@ import ./access
 import ./accounts { ClassCode }
 import ./nights
 import ./programs
+import ./results
 import ./standings
 import ./state { database, teacher_role }
 
@@ -31,6 +32,7 @@ fn add_routes(edit router: http.Router<Text>, local: Zone) {
   programs.add_routes(edit router)
   nights.add_routes(edit router, local)
   standings.add_routes(edit router)
+  results.add_routes(edit router)
   router.health("/healthz", () => true)
 }
 

@@ -16,10 +16,10 @@ pub fn add_routes(edit router: http.Router<Text>) {
   router.read("GET /students/:student/program", show_to_teacher)
 }
 
-data Problem is Json { line: Int, text: Text, message: Text }
+pub data Problem is Json { line: Int, text: Text, message: Text }
 data ProgramView is Json { source: Text, rule_count: Int, problems: List<Problem> }
 
-fn problems_in(program: Program) -> List<Problem> {
+pub fn problems_in(program: Program) -> List<Problem> {
   program.lines.filter_map(line => {
     :unreadable(message) = line.meaning else return none
     Problem { line: line.number, text: line.text, message }

@@ -1,0 +1,150 @@
+// How a night went: for a student, and for the teacher with the rules that never ran.
+import error
+import format
+import json { Json }
+import server/http { Request, SignedIn, Staff }
+import server/verbs { Verbs }
+import ./access { Viewer }
+import ./contest { Seat, Showing, Usage }
+import ./history { Match }
+import ./language { Line, Program }
+import ./parser
+import ./programs { Problem }
+import ./state { database, State }
+
+pub fn add_routes(edit router: http.Router<Text>) {
+  router.read("GET /results", list_own)
+  router.read("GET /results/:night", show_own)
+  router.read("GET /nights", list_nights)
+  router.read("GET /nights/:night", show_night)
+}
+
+// A student's match on that night and their seat in it, unless they had the bye or sat it out.
+pub fn match_of(state: State, viewer: Viewer, night: Int) -> (Match, Seat)? {
+  (_, row) = try state.matches.find(it => it.seats, (viewer.student(), night))
+  (row, if row.student(:first) == viewer.student() { :first } else { :second })
+}
+
+// A student who is removed stays in their opponents' results, without a name.
+pub fn name_of(state: State, student: Str) -> Text {
+  state.students.get(student)?.name else "a former student"
+}
+
+// `berries` are by game.
+data Score { berries: [Int; 2], opponent_berries: [Int; 2], forfeited_turns: Int }
+data Summary is Json { night: Int, result: Text, opponent: Text? = none, score: Score? = none }
+
+// Returns none if the student wasn't entered that night.
+fn summarize(state: State, viewer: Viewer, night: Int) -> Summary? {
+  if not state.entries.has((night, viewer.student())) { return none }
+  (row, seat) = match_of(state, viewer, night) else return Summary { night, result: "bye" }
+
+  opponent = name_of(state, row.student(seat.other()))
+  :played(showings) = row.progress else return Summary { night, result: "waiting", opponent }
+
+  (mine, theirs) = (showings[Int(seat)], showings[Int(seat.other())])
+  score = Score {
+    berries: mine.berries,
+    opponent_berries: theirs.berries,
+    forfeited_turns: mine.forfeits,
+  }
+
+  Summary { night, result: contest.result_for(mine, theirs).name, opponent, score }
+}
+
+type Idleness = unreadable | never_reached | never_true
+
+// Says why a rule never ran, or returns none if it did.
+fn idleness(line: Line, usage: Usage) -> Idleness? {
+  claim (result is none) == (usage.fired > 0)
+
+  if usage.fired > 0 { return none }
+  if line.meaning is :unreadable(_) { return :unreadable }
+  if usage.reached == 0 { :never_reached } else { :never_true }
+}
+
+data IdleRule is Json { line: Int, text: Text, why: Idleness }
+
+fn idle_rules(program: Program, showing: Showing) -> List<IdleRule> {
+  var idle = List<IdleRule>()
+  for index, line in program.lines {
+    if idleness(line, showing.usage[index]) is some(why) {
+      idle.push(IdleRule { line: line.number, text: line.text, why })
+    }
+  }
+
+  idle
+}
+
+// `never_ran` is left out until a match has been played, since no rule has had its chance.
+data Report is Json {
+  id: Text,
+  name: Text,
+  summary: format.Flat<Summary>,
+  source: Text,
+  problems: List<Problem>,
+  never_ran: List<IdleRule>?,
+}
+
+fn report(state: State, viewer: Viewer, night: Int) -> Report {
+  summary = error.found(summarize(state, viewer, night))
+  source = viewer.open(error.found(state.entries.get((night, viewer.student()))))
+  program = parser.parse(source)
+
+  var never_ran: List<IdleRule>? = none
+  if match_of(state, viewer, night) is some((row, seat)) and row.progress is :played(showings) {
+    never_ran = idle_rules(program, showings[Int(seat)])
+  }
+
+  Report {
+    id: viewer.student(),
+    name: name_of(state, viewer.student()),
+    summary: format.Flat(summary),
+    source,
+    problems: programs.problems_in(program),
+    never_ran,
+  }
+}
+
+type PageSize = Int where 1 <= it <= 200
+data Wanted is http.Query { from: Text = "", limit: PageSize = 50 }
+data Results is Json { results: List<Summary>, next: Text? }
+
+fn list_own(caller: SignedIn<Text>, request: Request, wanted: Wanted) -> Results {
+  database.read(request, state => {
+    viewer = access.as_student(state, caller)
+    newest_first = state.nights.all().reversed()
+    page =
+      newest_first.page(wanted.from, wanted.limit, (night, _) => summarize(state, viewer, night))
+    Results { results: page.items, next: page.next }
+  })
+}
+
+fn show_own(caller: SignedIn<Text>, request: Request, night: Int) -> Report {
+  database.read(request, state => report(state, access.as_student(state, caller), night))
+}
+
+data NightView { night: Int, started_at: Moment, matches: Int }
+data Nights is Json { nights: List<NightView>, next: Text? }
+
+fn list_nights(_: Staff<Text>, request: Request, wanted: Wanted) -> Nights {
+  database.read(request, state => {
+    page = state.nights.all().reversed().page(wanted.from, wanted.limit, (night, row) => {
+      NightView { night, started_at: row.started_at, matches: state.matches.count_under(night) }
+    })
+
+    Nights { nights: page.items, next: page.next }
+  })
+}
+
+data NightReport is Json { students: List<Report> }
+
+fn show_night(teacher: Staff<Text>, request: Request, night: Int) -> NightReport {
+  database.read(request, state => {
+    if not state.nights.has(night) { fail error.not_found() }
+    entered = state.students.all().keys().filter(student => state.entries.has((night, student)))
+    reports =
+      entered.map(student => report(state, access.as_teacher(state, teacher, student), night))
+    NightReport { students: reports.sorted_by(each => each.name[..]) }
+  })
+}

@@ -1,0 +1,80 @@
+import server/scenarios { TestClient, day, wait }
+import ./classroom { enroll, enter, log_in, play_night, with_server }
+import ./samples { forager }
+
+const muddled = """
+  # Bo's first try
+  if turn > 100 then pick
+  if robot = 1 then wait
+  if robot = 2 then set a to 1 / 0, wait
+  always move east
+  if here is berry then pick
+  always fly
+  """
+
+test "the teacher sees which rules never ran, and why" with scenarios {
+  with_server(() => {
+    (_, _, teacher) = (enter("ann", "always wait"), enter("bo", muddled), log_in("teacher"))
+    play_night(teacher)
+
+    night = teacher.get("/nights/1")
+    expect night.json_at("students.0.never_ran") == "[]"
+    expect night.int_at("students.1.score.forfeited_turns") == 200
+    expect night.int_at("students.1.problems.0.line") == 7
+    expect night.json_at("students.1.never_ran") == json.encode([
+      IdleRule { line: 2, text: "if turn > 100 then pick", why: :never_true },
+      IdleRule { line: 6, text: "if here is berry then pick", why: :never_reached },
+      IdleRule { line: 7, text: "always fly", why: :unreadable },
+    ])
+
+    expect teacher.get("/nights").int_at("nights.0.matches") == 1
+    expect teacher.get("/nights/2").status() == 404
+  })
+}
+
+test "both students see one result, for the programs as they were that night" with scenarios {
+  with_server(() => {
+    (ann, bo) = (enter("ann", forager), enter("bo", samples.wanderer))
+    wait(day)
+    _ = ann.put("/program", "always fly", :text)
+
+    (hers, his) = (ann.get("/results/1"), bo.get("/results/1"))
+    expect hers.text_at("result") == "won" and his.text_at("result") == "lost"
+    expect hers.text_at("opponent") == "bo" and his.text_at("opponent") == "ann"
+    expect hers.json_at("score.berries") == his.json_at("score.opponent_berries")
+    expect hers.text_at("source") == forager and hers.int_at("problems.size") == 0
+  })
+}
+
+test "a bye has no rules that never ran, and a night that's sat out isn't listed" with scenarios {
+  with_server(() => {
+    (_, _, cy) = (enter("ann", ""), enter("bo", ""), enroll("cy"))
+    teacher = log_in("teacher")
+    play_night(teacher)
+    expect cy.get("/results").int_at("results.size") == 0 and cy.get("/results/1").status() == 404
+
+    // Ann and Bo have met, so one of them takes the bye.
+    _ = cy.put("/program", "", :text)
+    play_night(teacher)
+    night = teacher.get("/nights/2")
+    resting = if night.text_at("students.0.result") == "bye" { 0 } else { 1 }
+    expect night.text_at("students.{resting}.result") == "bye"
+    expect not night.json_at("students.{resting}").contains("never_ran")
+    expect cy.get("/results").int_at("results.size") == 1
+  })
+}
+
+test "results come in pages, newest first, and outlast the opponent's removal" with scenarios {
+  with_server(() => {
+    (ann, _, teacher) = (enter("ann", ""), enter("bo", ""), log_in("teacher"))
+    for _ in 0..3 { play_night(teacher) }
+    _ = teacher.delete("/students/{teacher.get("/students").text_at("students.1.id")}")
+
+    page = ann.get("/results?limit=2")
+    expect page.int_at("results.0.night") == 3 and page.int_at("results.size") == 2
+    rest = ann.get("/results?from={page.text_at("next")}")
+    expect rest.int_at("results.0.night") == 1
+    expect rest.text_at("results.0.opponent") == "a former student"
+    expect teacher.get("/nights/1").int_at("students.size") == 1
+  })
+}
