@@ -99,18 +99,23 @@ fn Game.senses_of(self, id: RobotId) -> Senses {
 
 fn Game.look(self, id: RobotId, target: Square?) -> Sighting {
   square = target else return Sighting { is_wall: true }
+  seen = @sighting(side_of(id), square)
+  if square == @places[id] { Sighting { ..seen, occupant: :itself } } else { seen }
+}
+
+// How a square looks to that side's team.
+pub fn Game.sighting(self, side: Side, square: Square) -> Sighting {
   occupant: Occupant = match @places.find(square) {
     none => :nobody
-    some(other) if other == id => :itself
-    some(other) => if side_of(other) == side_of(id) { :friend } else { :rival }
+    some(id) => if side_of(id) == side { :friend } else { :rival }
   }
 
   Sighting {
     is_wall: @field.is_rock[square.index()],
-    is_home: square.is_home_of(side_of(id)),
+    is_home: square.is_home_of(side),
     has_berry: @field.berries[square.index()] > 0,
     occupant,
-    chalk: @chalk[Int(side_of(id))][square.index()],
+    chalk: @chalk[Int(side)][square.index()],
   }
 }
 
