@@ -16,6 +16,7 @@ import ./access
 import ./accounts { ClassCode }
 import ./nights
 import ./programs
+import ./replays
 import ./results
 import ./standings
 import ./state { database, teacher_role }
@@ -33,6 +34,7 @@ fn add_routes(edit router: http.Router<Text>, local: Zone) {
   nights.add_routes(edit router, local)
   standings.add_routes(edit router)
   results.add_routes(edit router)
+  replays.add_routes(edit router)
   router.health("/healthz", () => true)
 }
 

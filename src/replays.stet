@@ -1,0 +1,193 @@
+// Replays, which are made by playing the game again. Each is from one student's side, and shows
+// where their rival's robots went but nothing of why.
+import error
+import json { Json }
+import server/http { Request, SignedIn, Staff }
+import server/verbs { Verbs }
+import ./access { Viewer }
+import ./contest { Contest, GameNumber, Seat, Showing }
+import ./explain
+import ./field { Side }
+import ./game { Game, RobotTurn, number_of, side_of, team_size, turn_count }
+import ./language { Program }
+import ./results
+import ./senses { Memory }
+import ./state { database, State }
+
+type TurnNumber = Int where 1 <= it <= turn_count
+type RobotNumber = Int where 1 <= it <= team_size
+
+pub fn add_routes(edit router: http.Router<Text>) {
+  router.read("GET /results/:night/games/:number", own_replay)
+  router.read("GET /results/:night/games/:number/turns/:turn/robots/:robot", own_decision)
+  router.read("GET /students/:student/results/:night/games/:number", student_replay)
+  router.read(
+    "GET /students/:student/results/:night/games/:number/turns/:turn/robots/:robot",
+    student_decision,
+  )
+}
+
+fn own_replay(caller: SignedIn<Text>, request: Request, night: Int, number: GameNumber) -> Replay {
+  database.read(
+    request,
+    state => find(state, access.as_student(state, caller), night, number).replay(),
+  )
+}
+
+fn student_replay(
+  teacher: Staff<Text>,
+  request: Request,
+  student: Str,
+  night: Int,
+  number: GameNumber,
+) -> Replay {
+  database.read(request, state => {
+    find(state, access.as_teacher(state, teacher, student), night, number).replay()
+  })
+}
+
+fn own_decision(
+  caller: SignedIn<Text>,
+  request: Request,
+  night: Int,
+  number: GameNumber,
+  turn: TurnNumber,
+  robot: RobotNumber,
+) -> Explanation {
+  database.read(request, state => {
+    find(state, access.as_student(state, caller), night, number).explanation(turn, robot)
+  })
+}
+
+fn student_decision(
+  teacher: Staff<Text>,
+  request: Request,
+  student: Str,
+  night: Int,
+  number: GameNumber,
+  turn: TurnNumber,
+  robot: RobotNumber,
+) -> Explanation {
+  database.read(request, state => {
+    find(state, access.as_teacher(state, teacher, student), night, number).explanation(turn, robot)
+  })
+}
+
+// One game that a student played, and how it was scored.
+type Recording {
+  contest: Contest,
+  number: GameNumber,
+  seat: Seat,
+  opponent: Text,
+  scored: [Showing; 2],
+}
+
+fn find(state: State, viewer: Viewer, night: Int, number: GameNumber) -> Recording {
+  (row, seat) = error.found(results.match_of(state, viewer, night))
+  :played(scored) = row.progress
+    else fail error.conflict("that match hasn't been played yet", code: "still_playing")
+
+  opponent = results.name_of(state, row.student(seat.other()))
+  Recording { contest: access.contest_for(state, night, row), number, seat, opponent, scored }
+}
+
+fn Recording.side(self) -> Side { contest.side_for(@seat, @number) }
+
+fn Recording.program(self) -> read Program { @contest.programs[Int(@seat)] }
+
+// Shows `watch` the game after each turn, and the turns of this student's robots only.
+fn Recording.play(self, watch: fn(Game, [RobotTurn])) {
+  first = if @side() is :west { 0 } else { team_size }
+  ended = @contest.play_game(@number, (game, turns) => watch(game, turns[first..first + team_size]))
+  for seat in Seat.all {
+    berries = ended.delivered[Int(contest.side_for(seat, @number))]
+    if berries != @scored[Int(seat)].berries[@number - 1] {
+      fail error.other("a replay doesn't end with the score that was saved")
+    }
+  }
+}
+
+// `fired` has the line of each rule that fired, which is several if one ended with `again`. `line`
+// and `rule` are where the turn ended, and are left out if no rule fitted.
+data Move is Json { robot: Int, fired: List<Int>, line: Int?, rule: Text?, outcome: Text }
+
+// `field` and the berries are as they were after the turn.
+data Frame { turn: Int, robots: List<Move>, field: List<Text>, berries: Int, opponent_berries: Int }
+data Replay is Json { opponent: Text, legend: Text, start: List<Text>, turns: List<Frame> }
+
+fn Recording.replay(self) -> Replay {
+  var frames = List<Frame>()
+  @play((game, turns) => frames.push(Frame {
+    turn: game.turns_played,
+    robots: turns.map(turn => move_of(@program(), turn)),
+    field: explain.picture(game, @side()),
+    berries: game.delivered[Int(@side())],
+    opponent_berries: game.delivered[Int(contest.side_for(@seat.other(), @number))],
+  }))
+
+  start = explain.picture(Game(@contest.seed), @side())
+  Replay { opponent: @opponent, legend: explain.legend, start, turns: frames }
+}
+
+fn move_of(program: Program, turn: RobotTurn) -> Move {
+  fired = turn.decision.checks.filter(check => check.verdict is :fired)
+  last = explain.deciding_line(program, turn.decision)
+  Move {
+    robot: turn.senses.robot,
+    fired: fired.map(check => program.lines[check.line].number),
+    line: last?.number,
+    rule: last?.text,
+    outcome: explain.outcome(turn),
+  }
+}
+
+data Remembered { a: Int, b: Int, c: Int, d: Int }
+data Step { line: Int, rule: Text, verdict: Text }
+
+// One decision: what the robot knew, each rule that it looked at, and what came of it.
+data Explanation is Json {
+  saw: List<Text>,
+  chalk: List<Text>,
+  carrying: Int,
+  dice: Int,
+  bumped: Bool,
+  memory_before: Remembered,
+  steps: List<Step>,
+  outcome: Text,
+  memory_after: Remembered,
+}
+
+fn Recording.explanation(self, turn: TurnNumber, robot: RobotNumber) -> Explanation {
+  var found: Explanation? = none
+  @play((game, turns) => {
+    if game.turns_played == turn { found = explanation_of(@program(), turns[robot - 1]) }
+  })
+
+  found else panic("a game plays every turn")
+}
+
+fn explanation_of(program: Program, turn: RobotTurn) -> Explanation {
+  RobotTurn { senses, decision, .. } = turn
+  steps = decision.checks.map(check => {
+    line = program.lines[check.line]
+    Step { line: line.number, rule: line.text, verdict: explain.verdict(program, check) }
+  })
+
+  after = if decision.outcome is :acts(plan) { plan.memory } else { senses.memory }
+  Explanation {
+    saw: explain.surroundings(senses.view),
+    chalk: explain.chalk_marks(senses.view),
+    carrying: senses.carrying,
+    dice: senses.dice,
+    bumped: senses.was_bumped,
+    memory_before: remembered(senses.memory),
+    steps,
+    outcome: explain.outcome(turn),
+    memory_after: remembered(after),
+  }
+}
+
+fn remembered(memory: Memory) -> Remembered {
+  [a, b, c, d] = memory
+  Remembered { a, b, c, d }
+}

@@ -1,0 +1,117 @@
+import server/scenarios { kill, start }
+import ./classroom { enter, log_in, play_night, with_server }
+import ./parser { parse }
+import ./samples { forager, wanderer }
+
+test "each student's replays end with their score, whatever has changed since" with scenarios {
+  set_time_limit(2m)
+  with_server(() => {
+    (ann, bo, teacher) = (enter("ann", forager), enter("bo", wanderer), log_in("teacher"))
+    play_night(teacher)
+    _ = ann.put("/program", "always wait", :text)
+    kill()
+    start([])
+
+    for student in [ann, bo] {
+      score = student.get("/results/1")
+      for number in 1..=2 {
+        last = json.parse(student.get("/results/1/games/{number}").json_at("turns.99"))
+        for column in ["berries", "opponent_berries"] {
+          expect last.at(column).int() == score.int_at("score.{column}.{number - 1}")
+        }
+      }
+    }
+
+    id = teacher.get("/students").text_at("students.0.id")
+    for path in ["/results/1/games/2", "/results/1/games/2/turns/9/robots/3"] {
+      expect teacher.get("/students/{id}{path}").body == ann.get(path).body
+      expect bo.get("/students/{id}{path}").status() == 403
+    }
+  })
+}
+
+const counter = """
+  # Counts to two, and then sets off.
+  if a < 2 then set a to a + 1, again
+  if robot = 3 then set b to 1, mark 10, wait
+  if turn = 1 then move east
+  """
+
+test "a replay says which rules fired, and explains one decision" with scenarios {
+  with_server(() => {
+    (ann, _) = (enter("ann", counter), enter("bo", ""))
+    play_night(log_in("teacher"))
+
+    for number in 1..=2 {
+      replay = ann.get("/results/1/games/{number}")
+      expect replay.text_at("start.2").starts_with("1 ")
+      expect replay.text_at("turns.0.field.2").starts_with(": 1 ")
+      expect replay.json_at("turns.0.robots.0") == json.encode(Move {
+        robot: 1,
+        fired: [2, 2, 4],
+        line: 4,
+        rule: "if turn = 1 then move east",
+        outcome: "Moved east.",
+      })
+
+      expect replay.text_at("turns.1.robots.0.outcome") == "Waited, because no rule fitted."
+    }
+
+    moved = ann.get("/results/1/games/1/turns/1/robots/1")
+    expect moved.int_at("steps.size") == 5 and moved.int_at("memory_after.a") == 2
+    expect moved.text_at("steps.3.verdict") == `Skipped, because "robot = 3" was false.`
+
+    faulty = ann.get("/results/1/games/2/turns/100/robots/3")
+    expect faulty.text_at("outcome").starts_with("Lost this turn, because a chalk mark")
+    expect faulty.json_at("memory_after") == `{"a":0,"b":0,"c":0,"d":0}`
+
+    for path in [
+      "2/games/1", "1/games/3", "1/games/1/turns/101/robots/1", "1/games/1/turns/1/robots/4",
+    ] {
+      expect ann.get("/results/{path}").status() == 404
+    }
+  })
+}
+
+test "a rule is counted as having run just when a replay shows it firing" (
+  seed: Int,
+  picks: List<(u8, u8)>,
+  seat: Seat,
+) {
+  contest = Contest { seed, programs: [parse(samples.mixed_up(picks)), parse(wanderer)] }
+  scored = contest.play()
+  var shown = Set<Int>()
+  for number in 1..=2 {
+    replay = Recording { contest, number, seat, opponent: "bo", scored }.replay()
+    for frame in replay.turns {
+      for move in frame.robots { shown.extend(move.fired) }
+    }
+  }
+
+  for index, line in contest.programs[Int(seat)].lines {
+    expect shown.has(line.number) == (scored[Int(seat)].usage[index].fired > 0)
+  }
+}
+
+test "a replay that wouldn't match its score isn't shown" {
+  contest = Contest { seed: 1, programs: [parse(forager), parse("")] }
+  var scored = contest.play()
+  scored[1].berries[0] = 1
+  recording = Recording { contest, number: 1, seat: :first, opponent: "bo", scored }
+  expect recording.replay() fails error.Error { status: 500, .. }
+}
+
+// All that Bo can be shown of one game against this program.
+fn shown_to_bo(rival: Str, seat: Seat, number: GameNumber) -> (Replay, List<Explanation>) {
+  var programs = [parse(rival), parse(rival)]
+  programs[Int(seat)] = parse("if see chalk then move north\n{forager}")
+  contest = Contest { seed: 5, programs }
+  recording = Recording { contest, number, seat, opponent: "ann", scored: contest.play() }
+  (recording.replay(), List.filled_by(9, at => recording.explanation(at * 10 + 1, at % 3 + 1)))
+}
+
+test "a student can't tell apart two rival programs whose robots move alike" {
+  (seat, number) = (each(Seat.all), each(1..=2))
+  expect shown_to_bo("always set a to 5, mark 3, move east", seat, number)
+    == shown_to_bo("if robot > 3 then pick\nalways move east\nalways fly", seat, number)
+}
