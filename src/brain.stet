@@ -35,9 +35,17 @@ pub data Check { line: Size, verdict: Verdict }
 pub data Decision { checks: List<Check>, outcome: Outcome }
 
 pub fn decide(program: Program, senses: Senses) -> Decision {
+  // No program can crash the game or hold it up.
+  claim never panics
+  claim terminates
+  claim result.checks.size <= max_passes * program.lines.size
+  claim every check in result.checks { check.line < program.lines.size }
+
   var mind = Mind { senses, memory: senses.memory, chalk: senses.view.at(here).chalk }
   var checks = List<Check>()
-  for _ in 0..max_passes {
+  for pass in 0..max_passes {
+    invariant checks.size <= pass * program.lines.size
+
     found = mind.run_first_match(program, edit checks) catch fault {
       return Decision { checks, outcome: :forfeits(fault) }
     }
@@ -56,7 +64,11 @@ type Mind { senses: Senses, memory: Memory, chalk: Chalk }
 
 // Returns none if the rule that fired ends with `again`.
 fn Mind.run_first_match(edit self, program: Program, edit checks: List<Check>) -> Action? {
+  claim checks.size <= old checks.size + program.lines.size
+
   for index, line in program.lines {
+    invariant checks.size == old checks.size + index
+
     :rule(rule) = line.meaning else {
       checks.push(Check { line: index, verdict: :faulted })
       fail Fault.unreadable_line

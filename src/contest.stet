@@ -81,6 +81,9 @@ fn blank_showing(program: Program) -> Showing {
 pub type MatchResult = won | drew | lost
 
 pub fn result_for(mine: Showing, theirs: Showing) -> MatchResult {
+  claim (result is :won) == (mine.berries.sum() > theirs.berries.sum())
+  claim (result is :lost) == (mine.berries.sum() < theirs.berries.sum())
+
   if mine.total() > theirs.total() {
     :won
   } else if mine.total() == theirs.total() {

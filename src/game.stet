@@ -66,9 +66,38 @@ pub fn Game.new(seed: Int) -> Game {
 
 pub fn Game.is_over(self) -> Bool { @turns_played == turn_count }
 
+spec fn Game.berries_in_all(self) -> Int {
+  @field.berries.sum() + @robots.sum(robot => robot.carrying) + @delivered.sum()
+}
+
+spec fn Game.is_untouched(self, before: Game, id: RobotId) -> Bool {
+  at = before.places[id].index()
+  @robots[id].memory == before.robots[id].memory
+    and @robots[id].carrying == before.robots[id].carrying
+    and @field.berries[at] == before.field.berries[at]
+    and @chalk[0][at] == before.chalk[0][at]
+    and @chalk[1][at] == before.chalk[1][at]
+}
+
 // Every robot decides before any of them acts. The result is by RobotId.
 pub fn Game.play_turn(edit self, west: Program, east: Program) -> List<RobotTurn> {
   require not @is_over()
+
+  claim @turns_played == old @turns_played + 1
+  claim @berries_in_all() == (old self).berries_in_all()
+
+  // A robot only loses its turn to a fault in its own decision.
+  claim result.size == robot_count
+  claim every id in 0..robot_count {
+    (result[id].effect is :forfeited) == (result[id].decision.outcome is :forfeits(_))
+  }
+
+  // A robot that forfeits stays as it was, and so does the square that it's on.
+  claim every id in 0..robot_count {
+    if result[id].effect is :forfeited {
+      @places[id] == old @places[id] and @is_untouched(old self, id)
+    }
+  }
 
   sensed = List.filled_by(robot_count, id => @senses_of(id))
   decisions = List.filled_by(robot_count, id => {
@@ -124,10 +153,33 @@ pub fn Game.sighting(self, side: Side, square: Square) -> Sighting {
 fn Game.carry_out(edit self, outcomes: [Outcome]) -> List<Effect> {
   require outcomes.size == robot_count
 
+  claim @turns_played == old @turns_played
+  claim @berries_in_all() == (old self).berries_in_all()
+  claim result.size == robot_count
+  claim every id in 0..robot_count { (result[id] is :forfeited) == (outcomes[id] is :forfeits(_)) }
+  claim every id in 0..robot_count {
+    if outcomes[id] is :forfeits(_) {
+      @places[id] == old @places[id] and @is_untouched(old self, id)
+    }
+  }
+
   wishes = List.filled_by(robot_count, id => @wish(id, outcomes[id]))
   ends = movement.settle(@places, wishes)
   var effects = List<Effect>()
-  for id in 0..robot_count { effects.push(@act(id, outcomes[id], wishes[id], ends[id])) }
+  for id in 0..robot_count {
+    invariant @places == old @places and @turns_played == old @turns_played
+    invariant @berries_in_all() == (old self).berries_in_all()
+    invariant effects.size == id
+    invariant every done in 0..id {
+      (effects[done] is :forfeited) == (outcomes[done] is :forfeits(_))
+    }
+
+    invariant every any_id in 0..robot_count {
+      if outcomes[any_id] is :forfeits(_) { @is_untouched(old self, any_id) }
+    }
+
+    effects.push(@act(id, outcomes[id], wishes[id], ends[id]))
+  }
 
   @places = ends
   effects
@@ -141,6 +193,13 @@ fn Game.wish(self, id: RobotId, outcome: Outcome) -> Square {
 }
 
 fn Game.act(edit self, id: RobotId, outcome: Outcome, wish: Square, end: Square) -> Effect {
+  claim @places == old @places and @turns_played == old @turns_played
+  claim @berries_in_all() == (old self).berries_in_all()
+  claim (result is :forfeited) == (outcome is :forfeits(_))
+  claim every other in 0..robot_count {
+    if other != id or result is :forfeited { @is_untouched(old self, other) }
+  }
+
   :acts(plan) = outcome else {
     @robots[id].was_bumped = false
     return :forfeited

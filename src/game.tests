@@ -14,7 +14,7 @@ fn Game.turn(edit self, west: Str, east: Str = "") -> List<Effect> {
   @play_turn(parse(west), parse(east)).map(turn => turn.effect)
 }
 
-fn Game.berries_in_all(self) -> Int {
+fn Game.count_berries(self) -> Int {
   @field.berries.sum(count => Int(count))
     + @robots.sum(robot => Int(robot.carrying))
     + @delivered.sum()
@@ -86,11 +86,11 @@ test "whatever the programs, robots stay apart and off rocks, and no berry is ma
 ) {
   (west, east) = (parse(samples.mixed_up(west_picks)), parse(samples.mixed_up(east_picks)))
   var game = Game(seed)
-  berries = game.berries_in_all()
+  berries = game.count_berries()
   while not game.is_over() {
     starts = copy game.places
     _ = game.play_turn(west, east)
-    expect Set.of(game.places).size == 6 and game.berries_in_all() == berries
+    expect Set.of(game.places).size == 6 and game.count_berries() == berries
     for id, end in game.places {
       expect not game.field.is_rock[end.index()]
       expect (end.x - starts[id].x).abs() + (end.y - starts[id].y).abs() <= 1

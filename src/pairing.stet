@@ -12,9 +12,18 @@ pub data Entrant { points: Int, byes: Int, is_new: Bool, meetings: List<Int> }  
 
 pub data Pairing { pairs: List<(Id, Id)>, bye: Id? }
 
+spec fn Pairing.seats_for(self, id: Int) -> Int {
+  byes = if @bye is some(resting) and resting == id { 1 } else { 0 }
+  @pairs.count(pair => pair.0 == id) + @pairs.count(pair => pair.1 == id) + byes
+}
+
 // Students with equal points keep the order that they're given in.
 pub fn pair(entrants: [Entrant]) -> Pairing {
   require entrants.all(entrant => entrant.meetings.size == entrants.size)
+
+  // Everyone is in exactly one pair, or else has the bye.
+  claim every id in 0..entrants.size { result.seats_for(id) == 1 }
+  claim result.pairs.size == entrants.size / 2
 
   var waiting: List<Id> = List.filled_by(entrants.size, id => id)
   waiting.sort_by(id => -entrants[id].points)
@@ -23,6 +32,10 @@ pub fn pair(entrants: [Entrant]) -> Pairing {
   if waiting.size % 2 == 1 { pairing.bye = waiting.remove(choose_bye(entrants, waiting)) }
 
   while not waiting.is_empty() {
+    invariant every id in 0..entrants.size {
+      pairing.seats_for(id) + waiting.count(other => other == id) == 1
+    }
+
     (higher, lower) = choose_pair(entrants, waiting)
     opponent = waiting.remove(lower)
     pairing.pairs.push((waiting.remove(higher), opponent))

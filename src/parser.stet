@@ -5,6 +5,8 @@ import ./language {
 }
 
 pub fn parse(source: Str) -> Program {
+  claim terminates
+
   var lines = List<Line>()
 
   // Some editors begin a file with a byte order mark.
