@@ -29,6 +29,9 @@ pub data Contest { seed: Int, programs: [Program; 2] }
 // Plays one game to its end, and shows `watch` the result of each turn. Scoring and replays both go
 // through here. The dice belong to the sides of the field, so each student gets the same luck.
 pub fn Contest.play_game(self, number: GameNumber, watch: fn(Game, [RobotTurn])) -> Game {
+  claim terminates
+  claim result.turns_played == 100
+
   west: Seat = if side_for(:first, number) is :west { :first } else { :second }
   var game = Game(@seed)
   while not game.is_over() {

@@ -55,6 +55,8 @@ pub type Game {
   pub readonly delivered: [Int; 2] = [0, 0],                // by Side
 } where places.size == robot_count
   claim movement.are_apart(@places)
+  claim @delivered[0] >= 0 and @delivered[1] >= 0
+  claim @field.berries.sum() + @robots.sum(robot => robot.carrying) + @delivered.sum() <= 3 * area
 
 pub fn Game.new(seed: Int) -> Game {
   places = List.filled_by(robot_count, id => {
@@ -83,6 +85,7 @@ spec fn Game.is_untouched(self, before: Game, id: RobotId) -> Bool {
 pub fn Game.play_turn(edit self, west: Program, east: Program) -> List<RobotTurn> {
   require not @is_over()
 
+  claim never panics
   claim @turns_played == old @turns_played + 1
   claim @berries_in_all() == (old self).berries_in_all()
 

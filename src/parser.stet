@@ -5,6 +5,7 @@ import ./language {
 }
 
 pub fn parse(source: Str) -> Program {
+  claim never panics
   claim terminates
 
   var lines = List<Line>()
