@@ -4,6 +4,7 @@ import ./language { Direction, Number, Thing }
 pub const sight = 2  // squares in every direction
 const view_width = 2 * sight + 1
 const view_size = view_width * view_width
+const thing_count = Thing.all.size
 
 pub type Memory = [Number; 4]            // by Slot
 pub type Chalk = Int where 0 <= it <= 9  // 0 is no mark.
@@ -54,12 +55,18 @@ pub const in_sight: List<Offset> = List.filled_by(view_size, index => {
 const others_by_distance: List<Offset> =
   in_sight.filter(offset => offset != here).sorted_by(offset => offset.steps())
 
-pub type View { squares: [Sighting; view_size] }
+// `nearest_of` is by Thing. It's worked out once, since a program can ask thousands of times a
+// turn.
+pub type View { squares: [Sighting; view_size], nearest_of: [Offset?; thing_count] }
 
 pub fn View.new(look: fn(Offset) -> Sighting) -> View {
-  var squares = [Sighting {}; view_size]
-  for index, offset in in_sight { squares[index] = look(offset) }
-  View { squares }
+  var view = View { squares: [Sighting {}; view_size], nearest_of: [none; thing_count] }
+  for index, offset in in_sight { view.squares[index] = look(offset) }
+  for thing in Thing.all {
+    view.nearest_of[Int(thing)] = others_by_distance.first_where(at => view.at(at).is_a(thing))
+  }
+
+  view
 }
 
 pub fn View.at(self, offset: Offset) -> Sighting {
@@ -67,13 +74,7 @@ pub fn View.at(self, offset: Offset) -> Sighting {
 }
 
 // Leaves out the robot's own square. A tie goes to the first in reading order.
-pub fn View.nearest(self, thing: Thing) -> Offset? {
-  for offset in others_by_distance {
-    if @at(offset).is_a(thing) { return offset }
-  }
-
-  none
-}
+pub fn View.nearest(self, thing: Thing) -> Offset? { @nearest_of[Int(thing)] }
 
 // This picks among the ways that a robot could step. One to four ways divide it evenly.
 pub type Luck = Int where 0 <= it < 12

@@ -1,0 +1,92 @@
+// Runs the built server at its largest: a full class, each with about the slowest program that
+// fits, and a kill in the middle of the night.
+import exec
+import json { Json }
+import settings
+import tasks
+import web
+
+const class_size = 100
+
+data Login is Json { name: Text, password: Text }
+data Join is Json { name: Text, password: Text, class_code: Text }
+data Session is Json { token: Text }
+
+// Every robot tests every condition, on each of its twenty passes.
+const slowest = "if {"a=a and ".repeat(7)}a*b>c/9 then pick\n".repeat(99) + "always again"
+
+fn start() -> exec.Child {
+  program = settings.program("PROGRAM") else panic("PROGRAM isn't set")
+  options = exec.Start {
+    output: :pipe,
+    error: :inherit,
+    overrides: exec.any_environment(),
+    settings: [
+      exec.EnvVar { name: "CLASS_CODE", value: "blackberry-jam" },
+      exec.EnvVar { name: "TEACHER_NAME", value: "teacher" },
+      exec.EnvVar { name: "TEACHER_PASSWORD", value: "a long password" },
+    ],
+  }
+
+  :started(server) = exec.start(program, options) else panic("the server didn't start")
+  if Exec.stream(server, :output)?.next() is none { panic("the server didn't start") }
+  server
+}
+
+fn client(url: Url, token: Str) -> web.Client {
+  web.Client { site: web.site(url), auth: web.bearer_from_secret(copy token, url) }
+}
+
+fn join(url: Url, name: Str) -> web.Client {
+  form = Join { name, password: "a long password", class_code: "blackberry-jam" }
+  client(
+    url,
+    web.Client { site: web.site(url) }.post_json<Session>("/join", json.encode(form)).token,
+  )
+}
+
+data Standing { drew: Int }
+data Standings is Json { standings: List<Standing> }
+
+fn wait_for_draws(teacher: web.Client) {
+  for _ in 0..3_000 {
+    if teacher.get_json<Standings>("/standings").standings.all(row => row.drew == 1) { return }
+    _ = tasks.sleep(100ms)
+  }
+
+  panic("the night didn't end with one draw for each student")
+}
+
+fn expect_count(api: web.Client, path: Url, list: Str, count: Int) {
+  reply = json.parse(api.get(path).body)
+  if reply.at(list).items().count() != count { panic("a reply has the wrong number of {list}") }
+}
+
+fn main() {
+  url = settings.url("URL") else panic("URL isn't set")
+  var server = start()
+  login = json.encode(Login { name: "teacher", password: "a long password" })
+  teacher =
+    client(url, web.Client { site: web.site(url) }.post_json<Session>("/login", login).token)
+
+  students = List.filled_by(class_size, number => join(url, "student{number}"))
+  for student in students {
+    _ = student.request("/program", web.Request {
+      method: "PUT",
+      body: :bytes("text/plain", slowest),
+    })
+  }
+
+  began = Clock.monotonic()
+  _ = teacher.post("/nights", :empty)
+  _ = tasks.sleep(500ms)
+  _ = exec.stop(server, :kill, 0s)
+  server = start()
+  wait_for_draws(teacher)
+  Console.print("The night took {Clock.monotonic() - began}.")
+
+  expect_count(teacher, "/nights/1", "students", class_size)
+  expect_count(students[0], "/results/1/games/1", "turns", 100)
+  expect_count(students[0], "/results/1/games/2/turns/100/robots/3", "steps", 2_000)
+  if exec.stop(server, :term, 10s) is not :exited(0) { panic("the server didn't stop cleanly") }
+}
