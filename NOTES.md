@@ -7,7 +7,8 @@
 - **What if every pairing has a rematch?** The night is still played, with as few rematches as
   possible.
 - **Who is in the class?** One server is one class. Students join with a code that the teacher
-  hands out.
+  hands out. A forgotten password has no cure yet, other than being removed and joining again with
+  a new record.
 
 ## Rules that must always hold
 1. No two robots ever end a turn on the same square, and no robot gains by being first in a list.
@@ -21,3 +22,23 @@
 6. My replay shows the game that was scored, and a rule that the teacher is told never ran fired in
    neither game.
 7. No other student can read or change my program.
+
+## Other rules that a user would notice
+- A class has at most 100 students.
+- A program plays every night until it's replaced or withdrawn. A night uses each program as it was
+  when the night began, and isn't played if there are fewer than two.
+- If the server is down at two, it plays one night when it's back, however many it missed.
+- An extra night counts like any other, and is refused while matches are still being played.
+- Avoiding a rematch comes before similar records, and before sharing out byes. Once rematches can't
+  be avoided, those who have met least are paired first. Chance breaks ties in points.
+- The bye goes to the lowest ranked of those who've had fewest, and last to someone who has never
+  played.
+- A rule has run if its conditions held in either game of that night, even if its actions then lost
+  the turn. A student with the bye has no list of rules that never ran.
+- Picking where there's no berry, or dropping away from home, wastes the turn but isn't a fault, so
+  the rule's notes are kept.
+- Division rounds toward zero, and capital letters make no difference.
+- A removed student loses their account and program. Their past matches, and the programs that
+  played them, are kept for their opponents' replays, where they're "a former student".
+- Replays are played again from the saved seed and programs. So a change to the language or the game
+  has to keep the old behavior for matches that were already played.
