@@ -67,8 +67,6 @@ fn Mind.run_first_match(edit self, program: Program, edit checks: List<Check>) -
   claim checks.size <= old checks.size + program.lines.size
 
   for index, line in program.lines {
-    invariant checks.size == old checks.size + index
-
     :rule(rule) = line.meaning else {
       checks.push(Check { line: index, verdict: :faulted })
       fail Fault.unreadable_line

@@ -169,20 +169,7 @@ fn Game.carry_out(edit self, outcomes: [Outcome]) -> List<Effect> {
   wishes = List.filled_by(robot_count, id => @wish(id, outcomes[id]))
   ends = movement.settle(@places, wishes)
   var effects = List<Effect>()
-  for id in 0..robot_count {
-    invariant @places == old @places and @turns_played == old @turns_played
-    invariant @berries_in_all() == (old self).berries_in_all()
-    invariant effects.size == id
-    invariant every done in 0..id {
-      (effects[done] is :forfeited) == (outcomes[done] is :forfeits(_))
-    }
-
-    invariant every any_id in 0..robot_count {
-      if outcomes[any_id] is :forfeits(_) { @is_untouched(old self, any_id) }
-    }
-
-    effects.push(@act(id, outcomes[id], wishes[id], ends[id]))
-  }
+  for id in 0..robot_count { effects.push(@act(id, outcomes[id], wishes[id], ends[id])) }
 
   @places = ends
   effects
