@@ -1,10 +1,10 @@
 // Who may read whose programs. Handlers look inside a stored program only through this module.
-import arrays
 import error
 import server/http { SignedIn, Staff }
 import server/private_rows { Private, Reader }
 import ./contest { Contest }
 import ./history { Match }
+import ./language { Program }
 import ./parser
 import ./state { Source, State, Submission }
 
@@ -37,11 +37,15 @@ pub fn Viewer.open(self, stored: Private<Submission>) -> Source {
 // Opens both programs of a match, as they were when its night began. It's needed to play or replay
 // the match, and package.stet lists the modules that may call it.
 pub fn contest_for(state: State, night: Int, row: Match) -> Contest {
-  programs = arrays.map(row.students, student => {
-    entry = state.entries.get((night, student)) else panic("whoever is paired has an entry")
-    submission = entry.read(private_rows.read_as(student)) else panic("an entry is its student's")
-    parser.parse(submission.source)
-  })
+  [first, second] = row.students
+  Contest {
+    seed: row.seed,
+    programs: [entered(state, night, first), entered(state, night, second)],
+  }
+}
 
-  Contest { seed: row.seed, programs }
+fn entered(state: State, night: Int, student: Str) -> Program {
+  entry = state.entries.get((night, student)) else panic("whoever is paired has an entry")
+  submission = entry.read(private_rows.read_as(student)) else panic("an entry is its student's")
+  parser.parse(submission.source)
 }
