@@ -1,4 +1,6 @@
 // Runs a program for one robot's turn. It changes nothing: the game applies what it decides.
+part rulebook
+
 import ./language {
   Comparison, Direction, Ending, Expression, Line, Note, Number, Program, Question, Rule, Thing,
   Value,
@@ -41,10 +43,27 @@ pub fn decide(program: Program, senses: Senses) -> Decision {
   claim result.checks.size <= max_passes * program.lines.size
   claim every check in result.checks { check.line < program.lines.size }
 
+  // It forfeits just when the rulebook says so, and otherwise does as the first rule that fits
+  // says.
+  claim result.outcome.is_by_the_book(program, senses)
+
+  // A student who takes no risk never loses a turn.
+  claim if program.lines.all(line => line.meaning is :rule(rule) and is_harmless(rule)) {
+    result.outcome is :acts(_)
+  }
+
   var mind = Mind { senses, memory: senses.memory, chalk: senses.view.at(here).chalk }
   var checks = List<Check>()
+  spec fresh = mind
   for pass in 0..max_passes {
     invariant checks.size <= pass * program.lines.size
+
+    spec whole = fresh.turn(program, max_passes)
+    spec rest = mind.turn(program, max_passes - pass)
+
+    invariant mind.senses == senses
+    invariant if whole returns end { rest returns same and same == end }
+    invariant if whole fails fault { rest fails fault }
 
     found = mind.run_first_match(program, edit checks) catch fault {
       return Decision { checks, outcome: :forfeits(fault) }
@@ -65,8 +84,26 @@ type Mind { senses: Senses, memory: Memory, chalk: Chalk }
 // Returns none if the rule that fired ends with `again`.
 fn Mind.run_first_match(edit self, program: Program, edit checks: List<Check>) -> Action? {
   claim checks.size <= old checks.size + program.lines.size
+  claim @senses == old @senses
+  spec pass = (old self).pass(program)
+  claim if pass fails fault { fails fault }
+  claim if pass returns (noted, ending) {
+    succeeds
+      and self == noted
+      and if result is some(action) {
+        action.carries_out(ending, @senses)
+      } else {
+        ending is :again
+      }
+  }
 
   for index, line in program.lines {
+    spec whole = @first_fit(program.lines, 0)
+    spec rest = @first_fit(program.lines, index)
+
+    invariant self == old self
+    invariant if whole fails fault { rest fails fault } else { rest == whole }
+
     :rule(rule) = line.meaning else {
       checks.push(Check { line: index, verdict: :faulted })
       fail Fault.unreadable_line
@@ -79,7 +116,15 @@ fn Mind.run_first_match(edit self, program: Program, edit checks: List<Check>) -
 
     checks.push(Check { line: index, verdict })
     if verdict is :fired {
-      for note in rule.notes { @write_down(note) }
+      for at, note in rule.notes {
+        spec all = (old self).with_notes(rule.notes, 0)
+        spec others = @with_notes(rule.notes, at)
+
+        invariant if all fails fault { others fails fault } else { others == all }
+
+        @write_down(note)
+      }
+
       return @action_for(rule.ending)
     }
   }
@@ -88,7 +133,15 @@ fn Mind.run_first_match(edit self, program: Program, edit checks: List<Check>) -
 }
 
 fn Mind.judge(self, rule: Rule) -> Verdict {
+  spec fits = @meets_all(rule.conditions, 0)
+  claim if fits fails fault { fails fault } else { succeeds and (result is :fired) == fits }
+
   for index, condition in rule.conditions {
+    spec whole = @meets_all(rule.conditions, 0)
+    spec rest = @meets_all(rule.conditions, index)
+
+    invariant if whole fails fault { rest fails fault } else { rest == whole }
+
     if @answer(condition.question) == condition.is_negated { return :skipped(index) }
   }
 
@@ -96,6 +149,8 @@ fn Mind.judge(self, rule: Rule) -> Verdict {
 }
 
 fn Mind.answer(self, question: Question) -> Bool {
+  claim same as Mind.is_so
+
   match question {
     :square_is(direction, :chalk) => @chalk_at(direction) > 0
     :square_is(direction, thing) => @senses.view.at(place(direction)).is_a(thing)
@@ -124,6 +179,8 @@ fn compare(left: Number, comparison: Comparison, right: Number) -> Bool {
 }
 
 fn Mind.work_out(self, expression: Expression) -> Number {
+  claim same as Mind.exactly
+
   match expression {
     :value(value) => @value_of(value)
     :arithmetic(first, operator, second) => calculate(@value_of(first), operator, @value_of(second))
@@ -155,6 +212,9 @@ fn Mind.value_of(self, value: Value) -> Number {
 }
 
 fn Mind.write_down(edit self, note: Note) {
+  spec noted = (old self).with_note(note)
+  claim if noted fails fault { fails fault } else { succeeds and self == noted }
+
   match note {
     :set(slot, expression) => @memory[Int(slot)] = @work_out(expression)
     :mark(expression) => {
