@@ -2,6 +2,8 @@
 //
 // Replays aren't stored, but played again from the seed and the programs. So a change to how a game
 // goes, here or in the modules that this uses, has to keep the old way for matches already played.
+part turn_rules
+
 import random
 import ./brain { Action, Decision, Outcome, Plan }
 import ./field { Field, Side, Square, area }
@@ -102,6 +104,15 @@ pub fn Game.play_turn(edit self, west: Program, east: Program) -> List<RobotTurn
     }
   }
 
+  // Each robot decides by its own team's program, from the game as it was when the turn began.
+  claim every id in 0..robot_count { result[id].senses == (old self).senses_of(id) }
+  claim every id in 0..robot_count {
+    result[id].decision == brain.decide(if id < 3 { west } else { east }, result[id].senses)
+  }
+
+  // Then they all act at once.
+  claim @follows_from(old self, result.map(turn => turn.decision.outcome))
+
   sensed = List.filled_by(robot_count, id => @senses_of(id))
   decisions = List.filled_by(robot_count, id => {
     brain.decide(if side_of(id) is :west { west } else { east }, sensed[id])
@@ -166,10 +177,24 @@ fn Game.carry_out(edit self, outcomes: [Outcome]) -> List<Effect> {
     }
   }
 
+  claim @follows_from(old self, outcomes)
+
   wishes = List.filled_by(robot_count, id => @wish(id, outcomes[id]))
   ends = movement.settle(@places, wishes)
   var effects = List<Effect>()
-  for id in 0..robot_count { effects.push(@act(id, outcomes[id], wishes[id], ends[id])) }
+  for id in 0..robot_count {
+    invariant every done in 0..id { @has_acted(old self, done, outcomes[done]) }
+    invariant every done in 0..id {
+      @robots[done].was_bumped
+        == (action_of(outcomes[done]) is :step(_) and ends[done] == @places[done])
+    }
+
+    invariant every later in id..robot_count { @is_untouched(old self, later) }
+    invariant @has_scored(old self, outcomes, id)
+    invariant @keeps_the_rest(old self)
+
+    effects.push(@act(id, outcomes[id], wishes[id], ends[id]))
+  }
 
   @places = ends
   effects
@@ -177,6 +202,9 @@ fn Game.carry_out(edit self, outcomes: [Outcome]) -> List<Effect> {
 
 // The square that a robot would end on if it had the field to itself.
 fn Game.wish(self, id: RobotId, outcome: Outcome) -> Square {
+  spec aim = @aim(id, action_of(outcome))
+  claim (Int(result.x), Int(result.y)) == if @is_open(aim) { aim } else { @spot(id) }
+
   :acts(Plan { action: :step(direction), .. }) = outcome else return @places[id]
   target = @places[id].moved(side_of(id), offset_of(direction)) else return @places[id]
   if @field.is_rock[target.index()] { @places[id] } else { target }
@@ -189,6 +217,13 @@ fn Game.act(edit self, id: RobotId, outcome: Outcome, wish: Square, end: Square)
   claim every other in 0..robot_count {
     if other != id or result is :forfeited { @is_untouched(old self, other) }
   }
+
+  claim @has_acted(old self, id, outcome) and @keeps_the_rest(old self)
+  claim @delivered[id / 3] == old @delivered[id / 3] + (old self).dropped_by(id, outcome)
+  claim @delivered[1 - id / 3] == old @delivered[1 - id / 3]
+  claim @robots[id].was_bumped
+    == (action_of(outcome) is :step(_) and (wish == @places[id] or end == @places[id]))
+  claim every other in 0..robot_count { other == id or @robots[other] == old @robots[other] }
 
   :acts(plan) = outcome else {
     @robots[id].was_bumped = false
