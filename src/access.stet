@@ -37,6 +37,13 @@ pub fn Viewer.open(self, stored: Private<Submission>) -> Source {
 // Opens both programs of a match, as they were when its night began. It's needed to play or replay
 // the match, and package.stet lists the modules that may call it.
 pub fn contest_for(state: State, night: Int, row: Match) -> Contest {
+  claim result.seed == row.seed
+  claim every seat, student in row.students {
+    state.entries.row((night, student)) is some(entry)
+      and entry.read(private_rows.read_as(student)) is some(submission)
+      and result.programs[seat] == parser.parse(submission.source)
+  }
+
   [first, second] = row.students
   Contest {
     seed: row.seed,

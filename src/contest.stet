@@ -26,15 +26,40 @@ claim every number: GameNumber { side_for(:first, number) != side_for(:second, n
 // All that decides how a match goes. `programs` is by Seat.
 pub data Contest { seed: Int, programs: [Program; 2] }
 
+// A game after that many turns. Both start from one field, and the second swaps the programs.
+pub spec fn Contest.game_after(self, number: GameNumber, turns: Int) -> Game? {
+  decreases turns
+
+  if turns <= 0 { return opening(@seed) }
+  game = try @game_after(number, turns - 1)
+  [first, second] = @programs
+  if number == 1 { game.after_turn(first, second) } else { game.after_turn(second, first) }
+}
+
+// This is optional only because growing a field isn't proved never to panic.
+fn opening(seed: Int) -> Game? { Game(seed) }
+
+// Each student has what their own program delivered from the west in one game, and from the east in
+// the other.
+pub spec fn Contest.is_scored_by(self, showings: [Showing; 2]) -> Bool {
+  @game_after(1, 100) is some(one)
+    and @game_after(2, 100) is some(two)
+    and showings[0].berries == [one.delivered[0], two.delivered[1]]
+    and showings[1].berries == [one.delivered[1], two.delivered[0]]
+}
+
 // Plays one game to its end, and shows `watch` the result of each turn. Scoring and replays both go
 // through here. The dice belong to the sides of the field, so each student gets the same luck.
 pub fn Contest.play_game(self, number: GameNumber, watch: fn(Game, [RobotTurn])) -> Game {
   claim terminates
   claim result.turns_played == 100
+  claim @game_after(number, 100) == result
 
   west: Seat = if side_for(:first, number) is :west { :first } else { :second }
   var game = Game(@seed)
   while not game.is_over() {
+    invariant @game_after(number, game.turns_played) == game
+
     turns = game.play_turn(@programs[Int(west)], @programs[Int(west.other())])
     watch(game, turns)
   }
@@ -60,6 +85,8 @@ fn Showing.count(edit self, decision: Decision) {
 
 // The result is by Seat.
 pub fn Contest.play(self) -> [Showing; 2] {
+  claim @is_scored_by(result)
+
   var showings = [blank_showing(@programs[0]), blank_showing(@programs[1])]
   for number in 1..=2 {
     ended = @play_game(number, (_, turns) => {
@@ -75,6 +102,25 @@ pub fn Contest.play(self) -> [Showing; 2] {
   }
 
   showings
+}
+
+// It makes no difference to either total which student is drawn first.
+pub proof fn seats_are_fair(one_way: Contest, other_way: Contest) {
+  require other_way.seed == one_way.seed
+  require other_way.programs[0] == one_way.programs[1]
+    and other_way.programs[1] == one_way.programs[0]
+
+  claim if one_way.play() returns these and other_way.play() returns those {
+    every seat in 0..2 { these[seat].berries.sum() == those[1 - seat].berries.sum() }
+  }
+
+  prove every turns in 0..=100 {
+    one_way.game_after(1, turns) == other_way.game_after(2, turns)
+  }
+
+  prove every turns in 0..=100 {
+    one_way.game_after(2, turns) == other_way.game_after(1, turns)
+  }
 }
 
 fn blank_showing(program: Program) -> Showing {

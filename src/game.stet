@@ -125,6 +125,14 @@ pub fn Game.play_turn(edit self, west: Program, east: Program) -> List<RobotTurn
   })
 }
 
+// A claim can't call `play_turn`, since that edits the game, so it calls this.
+pub fn Game.after_turn(self, west: Program, east: Program) -> Game? {
+  if @is_over() { return none }
+  var next = copy self
+  _ = next.play_turn(west, east)
+  next
+}
+
 fn Game.senses_of(self, id: RobotId) -> Senses {
   // Each robot rolls its own dice each turn, so that no program can disturb another robot's luck.
   var rng = random.stream(@seed, 1 + @turns_played * robot_count + id)

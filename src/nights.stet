@@ -80,6 +80,12 @@ fn entrant(state: State, student: Str, everyone: [Text]) -> Entrant {
 }
 
 fn play_match(edit state: State, edit _tx: Tx, key: MatchKey) {
+  // What's saved is the score of both games, between the programs that were entered that night.
+  claim (old state).matches.row(key) is some(drawn)
+    and state.matches.row(key) is some(saved)
+    and saved.progress is :played(showings)
+    and access.contest_for(old state, key.0, drawn).is_scored_by(showings)
+
   var row = state.matches.get(key) else panic("a match that's due is there")
   row.progress = :played(access.contest_for(state, key.0, row).play())
   state.matches.put(key, row)
