@@ -29,8 +29,17 @@ pub data MatchIndexes {
   due: store.Due,
 }
 
+pub type Matches = store.Table<MatchKey, Match, store.InMemory, MatchIndexes>
+
 pub MatchIndexes is store.Indexes<MatchKey, Match> {
   fn add_keys(edit self, key: MatchKey, row: Match) {
+    claim every seat: (Text, Int) {
+      @seats.has(seat)
+        == ((old @seats).has(seat)
+          or seat == (row.students[0], key.0)
+          or seat == (row.students[1], key.0))
+    }
+
     if row.progress is :due(time) { @due.add(time) }
     for seat in Seat.all {
       student = row.student(seat)

@@ -1,5 +1,7 @@
 // Runs the tournament. One change starts a night, by copying the programs and saving the pairs.
 // Each match is then played in a change of its own, so a restart carries on where it stopped.
+part proofs/nights
+
 import error
 import json { Json }
 import random
@@ -9,8 +11,8 @@ import server/jobs
 import server/saved_state { Tx }
 import server/verbs { Verbs }
 import ./access
-import ./history { Match, MatchKey, Night }
-import ./pairing { Entrant }
+import ./history { Match, MatchKey, Matches, Night }
+import ./pairing { Entrant, Id, Pairing }
 import ./standings
 import ./state { database, State }
 
@@ -40,21 +42,87 @@ fn start_extra_night(teacher: Staff<Text>, request: Request) -> Response {
 
 // Returns the night's number, or none if there's no match to play.
 fn start_night(edit state: State, now: Moment) -> Int? {
+  // A night is played whenever two students have a program in.
+  claim (result is not none) == ((old state).programs.size() >= 2)
+  claim if result is none { identical(state, old state) }
+  claim if (old state).is_valid() { state.is_valid() }
+  claim if result is some(night) and (old state).is_valid() {
+    state.nights.differs_only_at((old state).nights, night)
+      and state.nights.row(night) is some(row)
+      and every student: Text {
+        if state.programs.row(student) is some(program) {
+          state.entries.row((night, student)) == program
+            and state.matches.count_by(it => it.seats, (student, night))
+              == if row.bye == student { 0 } else { 1 }
+        }
+      }
+  }
+
   var students = state.programs.all().keys()
   if students.size < 2 { return none }
 
   // Chance breaks ties in the ranking, and not who joined first.
   var rng = random.new(new_seed())
   rng.shuffle(edit students)
+  prove are_distinct(students)
+  prove every student: Text {
+    students.has(student) == (state.programs.row(student) is not none)
+  }
+
   drawn = pairing.pair(students.map(student => entrant(state, student, students)))
 
   night = state.nights.size() + 1
   state.nights.insert(night, Night { started_at: now, bye: drawn.bye.map(id => students[id]) })
+  enter_programs(edit state, night)
+  add_matches(edit state, night, students, drawn.pairs, now)
+  proof if (old state).is_valid() {
+    prove has_pairs(state.matches, night, students, drawn.pairs)
+    prove every id, student in students {
+      if state.matches.count_by(it => it.seats, (student, night)) returns count {
+        count == if drawn.bye == id { 0 } else { 1 }
+      }
+    } by {
+      seats_add_up(state.matches, night, students, drawn, id)
+    }
+  }
+
+  night
+}
+
+fn enter_programs(edit state: State, night: Int) {
+  claim every student: Text {
+    if state.programs.row(student) is some(program) {
+      state.entries.row((night, student)) == program
+    }
+  }
+
+  claim every key: (Int, Text) {
+    if (old state).entries.row(key) is some(entry) {
+      identical(state.entries.row(key), some(entry))
+    }
+  }
+
   for (student, program) in state.programs.all().to_list() {
     state.entries.insert((night, student), program)
   }
+}
 
-  for place, (first, second) in drawn.pairs {
+fn add_matches(edit state: State, night: Int, students: [Text], pairs: [(Id, Id)], now: Moment) {
+  claim every place, pair in pairs {
+    state.matches.row((night, place)) is some(row)
+      and students.get(pair.0) == row.students[0]
+      and students.get(pair.1) == row.students[1]
+  }
+
+  claim every key: MatchKey {
+    if key.0 == night and 0 <= key.1 < pairs.size {
+      (old state).matches.row(key) is none
+    } else {
+      identical(state.matches.row(key), (old state).matches.row(key))
+    }
+  }
+
+  for place, (first, second) in pairs {
     row = Match {
       students: [students[first], students[second]],
       seed: new_seed(),
@@ -63,8 +131,6 @@ fn start_night(edit state: State, now: Moment) -> Int? {
 
     state.matches.insert((night, place), row)
   }
-
-  night
 }
 
 fn new_seed() -> Int { Random.below(1 << 62) }
@@ -87,6 +153,7 @@ fn play_match(edit state: State, edit _tx: Tx, key: MatchKey) {
     and access.contest_for(old state, key.0, drawn).is_scored_by(showings)
 
   var row = state.matches.get(key) else panic("a match that's due is there")
+  if row.progress is :played(_) { panic("a match that's due hasn't been played") }
   row.progress = :played(access.contest_for(state, key.0, row).play())
   state.matches.put(key, row)
 }

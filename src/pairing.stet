@@ -12,9 +12,22 @@ pub data Entrant { points: Int, byes: Int, is_new: Bool, meetings: List<Int> }  
 
 pub data Pairing { pairs: List<(Id, Id)>, bye: Id? }
 
-spec fn Pairing.seats_for(self, id: Int) -> Int {
+pub spec fn Pairing.seats_for(self, id: Int) -> Int {
   byes = if @bye is some(resting) and resting == id { 1 } else { 0 }
   @pairs.count(pair => pair.0 == id) + @pairs.count(pair => pair.1 == id) + byes
+}
+
+pub spec fn Pairing.place_of(self, id: Id) -> Int? {
+  @pairs.find_where(pair => pair.0 == id or pair.1 == id)
+}
+
+pub proof fn has_one_place(pairing: Pairing, id: Id) {
+  require pairing.seats_for(id) == 1
+
+  claim (pairing.place_of(id) is none) == (pairing.bye == id)
+  claim every place, pair in pairing.pairs {
+    (pair.0 == id or pair.1 == id) == (pairing.place_of(id) == place)
+  }
 }
 
 // Students with equal points keep the order that they're given in.

@@ -39,7 +39,9 @@ pub State is saved_state.Stored {
       if student is none { tx.role >= teacher_role } else { id == tx.user_id }
     })
 
-    tx.guard_rule("students enroll themselves, and only the teacher removes them", is_own_seat)
+    kept_is_own_seat =
+      tx.keeps_rule("students enroll themselves, and only the teacher removes them", is_own_seat)
+    proved require kept_is_own_seat
 
     has_room = students.size() <= max_students
     tx.guard_rule("a class has at most 100 students", has_room, message: "The class is full.")
@@ -49,7 +51,9 @@ pub State is saved_state.Stored {
       none => id == tx.user_id or not students.has(id)
     })
 
-    tx.guard_rule("only its student changes a program, until they're removed", is_own_program)
+    kept_is_own_program =
+      tx.keeps_rule("only its student changes a program, until they're removed", is_own_program)
+    proved require kept_is_own_program
 
     is_history_kept = nights.all_old_rows(before.nights, _ => false)
       and entries.all_old_rows(before.entries, _ => false)
@@ -58,7 +62,9 @@ pub State is saved_state.Stored {
         some(row) => is_first_scoring(row, now)
       })
 
-    tx.guard_rule("a night is drawn once, and a match is scored once", is_history_kept)
+    kept_is_history_kept =
+      tx.keeps_rule("a night is drawn once, and a match is scored once", is_history_kept)
+    proved require kept_is_history_kept
 
     is_everyone_drawn = nights.all_changes(before.nights, (number, _, night) => {
       programs.all().keys().all(student => {
@@ -69,8 +75,27 @@ pub State is saved_state.Stored {
     })
 
     tx.guard_rule("each program is entered, and gets one match or the bye", is_everyone_drawn)
+
+    // That rule's proof needs to know that a new night has no matches yet. Only tests skip proofs.
+    if not tx.skips_proof {
+      proved require if before.is_valid() { after.is_valid() }
+      proved require if before.is_valid() { is_everyone_drawn }
+    }
   }
 }
+
+// Every match belongs to a night, and has both of its programs to be played with.
+pub spec fn State.is_valid(self) -> Bool {
+  every key: MatchKey {
+    if @matches.row(key) is some(row) {
+      @nights.row(key.0) is not none
+        and @entries.row((key.0, row.students[0])) is not none
+        and @entries.row((key.0, row.students[1])) is not none
+    }
+  }
+}
+
+pub proof fn new_state_is_valid() { claim State {}.is_valid() }
 
 fn is_first_scoring(was: Match, now: Match?) -> Bool {
   was.progress is :due(_)
