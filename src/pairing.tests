@@ -1,4 +1,5 @@
 import random
+import ./tutte
 
 fn class_of(points: [Int], met: [(Id, Id)] = []) -> List<Entrant> {
   var class = points.map(total => {
@@ -102,7 +103,42 @@ test "larger classes get the fewest rematches too" (seed: Int) {
   }
 
   expect_best_pairing(class)
+  expect fewest_by_algebra(class) == fewest_rematches(class, List.filled_by(class.size, id => id))
 }
+
+fn fewest_by_algebra(class: [Entrant]) -> Int {
+  class.size / 2 - tutte.most_pairs(class.size, (one, other) => class[one].meetings[other] == 0)
+}
+
+// Each has only a few left to meet, so a pairing with no rematch is hard to find, or just missing.
+test "classes of up to 100 get the fewest rematches" (seed: Int) {
+  var rng = random.new(seed)
+  var class = class_of(List.filled_by(rng.between(11, 100), _ => rng.below(40)))
+  strangers_each = 1.0 + 6.0 * rng.float()
+  for one in 0..class.size {
+    class[one].byes = rng.below(3)
+    for other in 0..one {
+      if not rng.chance(strangers_each / F64(class.size)) {
+        record_meetings(edit class, List.filled(rng.between(1, 2), (one, other)))
+      }
+    }
+  }
+
+  rematches = pair(class).pairs.count(((one, other)) => class[one].meetings[other] > 0)
+  expect rematches == fewest_by_algebra(class)
+}
+
+// The proof about rematches supposes this of any links at all, even repeats and loops.
+test "the graph library's matching is as large as any" (seed: Int) {
+  var rng = random.new(seed)
+  count = rng.between(1, each(8, 100))
+  allowed = List.filled_by(rng.below(4 * count), _ => (rng.below(count), rng.below(count)))
+  linked = Set.of(allowed)
+  expect most_pairs(count, allowed)
+    == tutte.most_pairs(count, (one, other) => linked.has((one, other)) or linked.has((other, one)))
+}
+
+expect most_pairs(0, []) == 0
 
 test "a full class avoids rematches when the nearest opponent is always the wrong one" {
   // The lower half have all met each other, so each of them needs someone from the upper half.

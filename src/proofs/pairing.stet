@@ -1,0 +1,245 @@
+// Why a pairing with no rematch is never missed. If the students who are waiting can be paired
+// afresh, each choice is part of one way to do it, and the rest of that way pairs those who are
+// left.
+part of pairing
+
+// Each place's partner.
+spec data Partners { places: List<Int> }
+
+spec fn Partners.of(self, place: Int) -> Int { @places.get(place) else -1 }
+
+spec fn Partners.pairs_off(self, count: Int) -> Bool {
+  every place in 0..count {
+    0 <= @of(place) < count and @of(place) != place and @of(@of(place)) == place
+  }
+}
+
+spec fn joins(links: [Link], one: Int, other: Int) -> Bool {
+  any link in links {
+    (link.0 == one and link.1 == other) or (link.0 == other and link.1 == one)
+  }
+}
+
+spec fn Partners.keeps_to(self, count: Int, links: [Link]) -> Bool {
+  @pairs_off(count) and every place in 0..count { joins(links, place, @of(place)) }
+}
+
+spec fn can_pair_off(count: Int, links: [Link]) -> Bool {
+  any partners: Partners { partners.keeps_to(count, links) }
+}
+
+spec fn can_pair_off_with(count: Int, links: [Link], link: Link) -> Bool {
+  any partners: Partners {
+    partners.keeps_to(count, links) and partners.of(link.0) == link.1
+  }
+}
+
+proof fn counts_tell(count: Size, links: [Link]) {
+  require links.size <= 1 << 48
+
+  claim if matching_is_exact() and most_pairs(count, links) returns found {
+    2 * found <= count and (2 * found == count) == can_pair_off(count, links)
+  }
+}
+
+// In an odd class, whoever has the bye is paired with one more place at the end.
+spec fn Partners.are_fresh(self, entrants: [Entrant], waiting: [Id]) -> Bool {
+  @pairs_off(waiting.size + waiting.size % 2) and every place, id in waiting {
+    if waiting.get(@of(place)) is some(other) { are_strangers(entrants, id, other) }
+  }
+}
+
+spec fn can_pair_afresh(entrants: [Entrant], waiting: [Id]) -> Bool {
+  any partners: Partners { partners.are_fresh(entrants, waiting) }
+}
+
+// Whether the code is bound to pair these students with no rematch.
+spec fn is_in_reach(entrants: [Entrant], waiting: [Id]) -> Bool {
+  matching_is_exact()
+    and histories_agree(entrants)
+    and every id in waiting { id < entrants.size }
+    and can_pair_afresh(entrants, waiting)
+}
+
+// Where a place was before two were taken out, and where it is afterward.
+spec fn former(place: Int, low: Int, high: Int) -> Int {
+  if place < low { place } else if place + 1 < high { place + 1 } else { place + 2 }
+}
+
+spec fn latter(place: Int, low: Int, high: Int) -> Int {
+  if place < low { place } else if place < high { place - 1 } else { place - 2 }
+}
+
+spec fn Partners.without(self, count: Int, low: Int, high: Int) -> Partners {
+  opaque
+
+  claim every place in 0..count - 2 {
+    result.of(place) == latter(@of(former(place, low, high)), low, high)
+  }
+
+  Partners {
+    places: range_list(0, count - 2).map(place => latter(@of(former(place, low, high)), low, high)),
+  }
+}
+
+proof fn the_rest_pair_off(partners: Partners, count: Int, low: Int, high: Int) {
+  require partners.pairs_off(count), 0 <= low < high < count, partners.of(low) == high
+
+  claim partners.without(count, low, high).pairs_off(count - 2)
+}
+
+proof fn after_a_pair(entrants: [Entrant], waiting: [Id], partners: Partners, low: Int, high: Int) {
+  require partners.are_fresh(entrants, waiting), waiting.size % 2 == 0
+  require 0 <= low < high < waiting.size, partners.of(low) == high
+
+  claim can_pair_afresh(entrants, waiting.without(high).without(low))
+
+  spec left = waiting.without(high).without(low)
+  the_rest_pair_off(partners, waiting.size, low, high)
+  prove every place, id in left { id == waiting[former(place, low, high)] }
+  prove partners.without(waiting.size, low, high).are_fresh(entrants, left)
+}
+
+proof fn after_the_bye(entrants: [Entrant], waiting: [Id], partners: Partners, place: Int) {
+  require partners.are_fresh(entrants, waiting), waiting.size % 2 == 1
+  require 0 <= place < waiting.size, partners.of(waiting.size) == place
+
+  claim can_pair_afresh(entrants, waiting.without(place))
+
+  the_rest_pair_off(partners, waiting.size + 1, place, waiting.size)
+  prove partners.without(waiting.size + 1, place, waiting.size)
+    .are_fresh(entrants, waiting.without(place))
+}
+
+// These links join just the strangers, and join everyone to the bye if there is one.
+spec fn links_strangers(links: [Link], entrants: [Entrant], waiting: [Id]) -> Bool {
+  every one in 0..waiting.size {
+    (waiting.size % 2 == 0 or joins(links, one, waiting.size)) and every other in 0..waiting.size {
+      one == other
+        or joins(links, one, other) == are_strangers(entrants, waiting[one], waiting[other])
+    }
+  }
+}
+
+proof fn fresh_means_linked(links: [Link], entrants: [Entrant], waiting: [Id]) {
+  require links_strangers(links, entrants, waiting)
+
+  claim every partners: Partners {
+    partners.are_fresh(entrants, waiting)
+      == partners.keeps_to(waiting.size + waiting.size % 2, links)
+  }
+
+  claim can_pair_afresh(entrants, waiting) == can_pair_off(waiting.size + waiting.size % 2, links)
+}
+
+spec fn are_one_places_links(count: Int, choices: [Link], others: [Link]) -> Bool {
+  (place, _) = choices.first() else return false
+  0 <= place < count
+    and every link in choices { link.0 == place }
+    and every link in others { link.0 != place and link.1 != place }
+}
+
+proof fn last_choice_is_used(count: Int, choices: [Link], others: [Link], last: Int) {
+  require are_one_places_links(count, choices, others), 0 <= last < choices.size
+  require can_pair_off(count, choices[..last + 1] + others)
+  require last == 0 or not can_pair_off(count, choices[..last] + others)
+
+  claim can_pair_off_with(count, choices + others, choices[last])
+
+  spec allowed = choices[..last + 1] + others
+  spec choice = choices[last]
+  prove every partners: Partners {
+    if partners.keeps_to(count, allowed) {
+      partners.keeps_to(count, choices + others) and partners.of(choice.0) == choice.1
+    }
+  } by {
+    prove last == 0 or not partners.keeps_to(count, choices[..last] + others)
+    prove partners.keeps_to(count, choices + others)
+    prove joins(allowed, choice.0, partners.of(choice.0))
+  }
+}
+
+spec fn Pairing.opponent_of(self, id: Id) -> Id? {
+  pair = @pairs[try @place_of(id)]
+  if pair.0 == id { pair.1 } else { pair.0 }
+}
+
+proof fn opponents_are_mutual(pairing: Pairing, entrants: [Entrant], id: Id) {
+  require pairing.seats_everyone(entrants.size),
+    pairing.has_no_rematch(entrants),
+    id < entrants.size
+
+  claim match pairing.opponent_of(id) {
+    none => pairing.bye == id
+    some(other) => other < entrants.size
+      and other != id
+      and pairing.opponent_of(other) == id
+      and are_strangers(entrants, id, other)
+      and pairing.bye != id
+  }
+
+  has_one_place(pairing, id)
+  if pairing.opponent_of(id) is some(other) { has_one_place(pairing, other) }
+}
+
+spec fn Pairing.partner_in(self, waiting: [Id], place: Int) -> Int {
+  opaque
+
+  partner = if waiting.get(place) is some(id) { @opponent_of(id) } else { @bye }
+  if partner is some(id) { waiting.find(id) else -1 } else { waiting.size }
+}
+
+proof fn is_found_there(ids: [Id], place: Int, id: Int) {
+  require 0 <= place < ids.size, ids[place] == id, ids.count(other => other == id) == 1
+
+  claim ids.find(ids[place]) == place
+}
+
+proof fn partners_are_mutual(pairing: Pairing, entrants: [Entrant], waiting: [Id], place: Int) {
+  require pairing.seats_everyone(entrants.size), pairing.has_no_rematch(entrants)
+  require waiting.size == entrants.size, 0 <= place < waiting.size + waiting.size % 2
+  require every at, id in waiting { id < entrants.size and waiting.find(id) == at }
+  require every id: Id { id >= entrants.size or waiting.find(id) is not none }
+
+  spec partner = pairing.partner_in(waiting, place)
+  claim 0 <= partner < waiting.size + waiting.size % 2 and partner != place
+  claim pairing.partner_in(waiting, partner) == place
+  claim if max(place, partner) < waiting.size {
+    are_strangers(entrants, waiting[place], waiting[partner])
+  }
+
+  if (waiting.get(place) else pairing.bye) is some(id) {
+    opponents_are_mutual(pairing, entrants, id)
+  }
+}
+
+// Any pairing with no rematch shows that the whole ranking can be paired afresh.
+proof fn at_the_start(pairing: Pairing, entrants: [Entrant], waiting: [Id]) {
+  require pairing.seats_everyone(entrants.size), pairing.has_no_rematch(entrants)
+  require waiting.size == entrants.size, every id in waiting { id < entrants.size }
+  require every id in 0..entrants.size { waiting.count(other => other == id) == 1 }
+
+  claim can_pair_afresh(entrants, waiting)
+
+  spec count = waiting.size + waiting.size % 2
+  spec partners = Partners {
+    places: range_list(0, count).map(place => pairing.partner_in(waiting, place)),
+  }
+
+  prove every at, id in waiting { waiting.find(id) == at } by { is_found_there(waiting, at, id) }
+  prove every id: Id { id >= entrants.size or waiting.find(id) is not none }
+  prove every place in 0..count { partners.of(place) == pairing.partner_in(waiting, place) }
+  prove every place in 0..count {
+    other = partners.of(place)
+    0 <= other < count
+      and other != place
+      and partners.of(other) == place
+      and if max(place, other) < waiting.size {
+        are_strangers(entrants, waiting[place], waiting[other])
+      }
+  } by {
+    partners_are_mutual(pairing, entrants, waiting, place)
+  }
+
+  prove partners.are_fresh(entrants, waiting)
+}
