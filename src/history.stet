@@ -31,6 +31,15 @@ pub data MatchIndexes {
 
 pub type Matches = store.Table<MatchKey, Match, store.InMemory, MatchIndexes>
 
+// A match counts from when it's drawn, whether or not it has been played.
+pub spec fn have_met(matches: Matches, one: Str, other: Str) -> Bool {
+  any key: MatchKey {
+    matches.row(key) is some(row)
+      and ((row.students[0] == one and row.students[1] == other)
+        or (row.students[0] == other and row.students[1] == one))
+  }
+}
+
 pub MatchIndexes is store.Indexes<MatchKey, Match> {
   fn add_keys(edit self, key: MatchKey, row: Match) {
     claim every seat: (Text, Int) {
@@ -38,6 +47,13 @@ pub MatchIndexes is store.Indexes<MatchKey, Match> {
         == ((old @seats).has(seat)
           or seat == (row.students[0], key.0)
           or seat == (row.students[1], key.0))
+    }
+
+    claim every pair: (Text, Text) {
+      @meetings.has(pair)
+        == ((old @meetings).has(pair)
+          or pair == (row.students[0], row.students[1])
+          or pair == (row.students[1], row.students[0]))
     }
 
     if row.progress is :due(time) { @due.add(time) }

@@ -11,7 +11,7 @@ import server/jobs
 import server/saved_state { Tx }
 import server/verbs { Verbs }
 import ./access
-import ./history { Match, MatchKey, Matches, Night }
+import ./history { Match, MatchKey, Matches, Night, have_met }
 import ./pairing { Entrant, Id, Pairing }
 import ./standings
 import ./state { database, State }
@@ -41,22 +41,8 @@ fn start_extra_night(teacher: Staff<Text>, request: Request) -> Response {
 }
 
 // Returns the night's number, or none if there's no match to play.
-fn start_night(edit state: State, now: Moment) -> Int? {
-  // A night is played whenever two students have a program in.
+inline fn start_night(edit state: State, now: Moment) -> Int? {
   claim (result is not none) == ((old state).programs.size() >= 2)
-  claim if result is none { identical(state, old state) }
-  claim if (old state).is_valid() { state.is_valid() }
-  claim if result is some(night) and (old state).is_valid() {
-    state.nights.differs_only_at((old state).nights, night)
-      and state.nights.row(night) is some(row)
-      and every student: Text {
-        if state.programs.row(student) is some(program) {
-          state.entries.row((night, student)) == program
-            and state.matches.count_by(it => it.seats, (student, night))
-              == if row.bye == student { 0 } else { 1 }
-        }
-      }
-  }
 
   var students = state.programs.all().keys()
   if students.size < 2 { return none }
@@ -64,29 +50,89 @@ fn start_night(edit state: State, now: Moment) -> Int? {
   // Chance breaks ties in the ranking, and not who joined first.
   var rng = random.new(new_seed())
   rng.shuffle(edit students)
-  prove are_distinct(students)
-  prove every student: Text {
+
+  night = state.nights.size() + 1
+  draw_night(edit state, night, students, now)
+  night
+}
+
+fn draw_night(edit state: State, night: Int, students: [Text], now: Moment) {
+  proved require are_distinct(students)
+  proved require every student: Text {
     students.has(student) == (state.programs.row(student) is not none)
   }
 
-  drawn = pairing.pair(students.map(student => entrant(state, student, students)))
+  claim (old state).nights.row(night) is none
+    and state.nights.differs_only_at((old state).nights, night)
+  claim if (old state).is_valid() { state.is_valid() }
 
-  night = state.nights.size() + 1
+  // Each program is entered, and gets one match or the bye.
+  claim if (old state).is_valid() {
+    state.nights.row(night) is some(row) and every student: Text {
+      if state.programs.row(student) is some(program) {
+        state.entries.row((night, student)) == program
+          and if state.matches.count_by(it => it.seats, (student, night)) returns count {
+            count == if row.bye == student { 0 } else { 1 }
+          }
+      }
+    }
+  }
+
+  // No new match repeats a saved one, if these students can be paired so that none does.
+  claim if pairing.matching_is_exact() and can_avoid_rematches(old state.matches, students) {
+    every key: MatchKey {
+      if (old state).matches.row(key) is none and state.matches.row(key) is some(row) {
+        not have_met(old state.matches, row.students[0], row.students[1])
+      }
+    }
+  }
+
+  drawn = pair_by_history(state, students)
   state.nights.insert(night, Night { started_at: now, bye: drawn.bye.map(id => students[id]) })
   enter_programs(edit state, night)
   add_matches(edit state, night, students, drawn.pairs, now)
   proof if (old state).is_valid() {
     prove has_pairs(state.matches, night, students, drawn.pairs)
-    prove every id, student in students {
-      if state.matches.count_by(it => it.seats, (student, night)) returns count {
-        count == if drawn.bye == id { 0 } else { 1 }
-      }
-    } by {
-      seats_add_up(state.matches, night, students, drawn, id)
+    seats_add_up(state.matches, night, students, drawn)
+  }
+}
+
+spec fn can_avoid_rematches(matches: Matches, students: [Text]) -> Bool {
+  any way: Pairing {
+    way.seats_everyone(students.size) and is_fresh(way, matches, students)
+  }
+}
+
+spec fn is_fresh(way: Pairing, matches: Matches, students: [Text]) -> Bool {
+  every pair in way.pairs {
+    students.get(pair.0) is some(one)
+      and students.get(pair.1) is some(other)
+      and not have_met(matches, one, other)
+  }
+}
+
+fn pair_by_history(state: State, students: [Text]) -> Pairing {
+  claim result.seats_everyone(students.size)
+  claim if pairing.matching_is_exact() and can_avoid_rematches(state.matches, students) {
+    is_fresh(result, state.matches, students)
+  }
+
+  entrants = students.map(student => entrant(state, student, students))
+  prove every one in 0..students.size {
+    every other in 0..students.size {
+      pairing.has_not_met(entrants, one, other)
+        == not have_met(state.matches, students[one], students[other])
     }
   }
 
-  night
+  prove pairing.histories_agree(entrants)
+  prove every way: Pairing {
+    if way.seats_everyone(students.size) {
+      way.has_no_rematch(entrants) == is_fresh(way, state.matches, students)
+    }
+  }
+
+  pairing.pair(entrants)
 }
 
 fn enter_programs(edit state: State, night: Int) {
@@ -136,6 +182,11 @@ fn add_matches(edit state: State, night: Int, students: [Text], pairs: [(Id, Id)
 fn new_seed() -> Int { Random.below(1 << 62) }
 
 fn entrant(state: State, student: Str, everyone: [Text]) -> Entrant {
+  claim result.meetings.size == everyone.size
+  claim every id, other in everyone {
+    (result.meetings[id] > 0) == have_met(state.matches, student, other)
+  }
+
   record = standings.record_of(state, student)
   Entrant {
     points: record.points(),

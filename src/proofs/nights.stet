@@ -38,7 +38,7 @@ proof fn counts_one_seat(matches: Matches, student: Text, only: MatchKey) {
   claim if matches.count_by(it => it.seats, (student, only.0)) returns count { count == 1 }
 }
 
-proof fn seats_add_up(matches: Matches, night: Int, students: [Text], drawn: Pairing, id: Id) {
+proof fn counts_the_seat(matches: Matches, night: Int, students: [Text], drawn: Pairing, id: Id) {
   require are_distinct(students), id < students.size, drawn.seats_for(id) == 1
   require has_pairs(matches, night, students, drawn.pairs)
 
@@ -50,5 +50,18 @@ proof fn seats_add_up(matches: Matches, night: Int, students: [Text], drawn: Pai
   match drawn.place_of(id) {
     some(place) => counts_one_seat(matches, students[id], (night, place))
     none => counts_no_seat(matches, students[id], night)
+  }
+}
+
+proof fn seats_add_up(matches: Matches, night: Int, students: [Text], drawn: Pairing) {
+  require are_distinct(students), drawn.seats_everyone(students.size)
+  require has_pairs(matches, night, students, drawn.pairs)
+
+  claim every id, student in students {
+    if matches.count_by(it => it.seats, (student, night)) returns count {
+      count == if drawn.bye == id { 0 } else { 1 }
+    }
+  } by {
+    counts_the_seat(matches, night, students, drawn, id)
   }
 }
