@@ -1,0 +1,164 @@
+// Plays whole seasons on the server, and checks each night against a plain list of what has
+// happened, which is kept from the teacher's reports alone.
+import random
+import server/scenarios { TestClient, day, kill, start, wait }
+import ./classroom { ask_to_join, enter, log_in, play_night, with_server }
+import ./samples { forager, wanderer }
+import ./tutte
+
+data Pupil {
+  id: Text,
+  name: Text,
+  client: TestClient,
+  has_program: Bool = false,
+  points: Int = 0,
+  byes: Int = 0,
+  opponents: List<Text> = [],  // by id, since a name can be taken again
+}
+
+fn Pupil.is_stranger_to(self, other: Pupil) -> Bool { not @opponents.has(other.id) }
+
+fn Pupil.submit(edit self, source: Str) {
+  expect @client.put("/program", source, :text).status() == 200
+  @has_program = true
+}
+
+fn join(name: Str, source: Str) -> Pupil {
+  reply = ask_to_join(name)
+  var pupil = Pupil {
+    id: reply.text_at("id"),
+    name,
+    client: scenarios.as_user(name).with_login(reply),
+  }
+
+  pupil.submit(source)
+  pupil
+}
+
+fn fewest_rematches(pupils: [Pupil]) -> Int {
+  pupils.size / 2
+    - tutte.most_pairs(pupils.size, (one, other) => pupils[one].is_stranger_to(pupils[other]))
+}
+
+fn others(pupils: [Pupil], pupil: Pupil) -> List<Pupil> {
+  pupils.filter(each => each.id != pupil.id)
+}
+
+fn expect_fair_bye(entered: [Pupil], resting: Pupil) {
+  fewest = fewest_rematches(entered)
+  could_rest = entered.filter(pupil => fewest_rematches(others(entered, pupil)) == fewest)
+  expect could_rest.all(pupil => turn_for_bye(resting) <= turn_for_bye(pupil))
+}
+
+fn turn_for_bye(pupil: Pupil) -> (Bool, Int, Int) {
+  (pupil.opponents.is_empty(), pupil.byes, pupil.points)
+}
+
+// Whether a leader has the best opponent that lets the rest be paired with no rematch.
+fn is_best_for_leader(waiting: [Pupil], leader: Pupil, opponent: Pupil) -> Bool {
+  rivals = others(waiting, leader)
+  rivals.all(rival => rival.points <= leader.points) and not rivals.any(rival => {
+    rival.points > opponent.points
+      and leader.is_stranger_to(rival)
+      and fewest_rematches(others(rivals, rival)) == 0
+  })
+}
+
+// `seats` has each pair both ways round.
+fn expect_fair_pairs(entered: [Pupil], take seats: List<(Pupil, Pupil)>) {
+  rematches = seats.count(((one, other)) => not one.is_stranger_to(other)) / 2
+  expect rematches == fewest_rematches(entered) and seats.size / 2 == entered.size / 2
+
+  while rematches == 0 and not seats.is_empty() {
+    waiting = seats.map(seat => seat.0)
+    best = seats.filter(((one, other)) => is_best_for_leader(waiting, one, other))
+    expect not best.is_empty()
+    seats.retain(((one, other)) => one.id != best[0].0.id and other.id != best[0].0.id)
+  }
+}
+
+// Checks a night's report, and adds it to the class's records.
+fn review(edit class: List<Pupil>, report: scenarios.Reply) {
+  entered = class.filter(pupil => pupil.has_program).sorted_by(pupil => pupil.name[..])
+  expect report.int_at("students.size") == entered.size
+
+  var seats = List<(Pupil, Pupil)>()
+  for row, entrant in entered {
+    expect report.text_at("students.{row}.id") == entrant.id
+    edit pupil = class.first_where(each => each.id == entrant.id) else panic("they're in the class")
+    result = report.text_at("students.{row}.result")
+    if result == "bye" {
+      expect_fair_bye(entered, entrant)
+      pupil.byes += 1
+      pupil.points += 1
+      continue
+    }
+
+    name = report.text_at("students.{row}.opponent")
+    opponent = entered.first_where(each => each.name == name) else panic("they weren't entered")
+    seats.push((entrant, opponent))
+    pupil.opponents.push(opponent.id)
+    pupil.points += ["lost", "drew", "won"].find(result) else panic("the match wasn't played")
+  }
+
+  expect_fair_pairs(entered, seats)
+}
+
+// Someone joins, sits out, comes back or is removed.
+fn change_class(edit class: List<Pupil>, teacher: TestClient, edit rng: random.Rng, names: Size) {
+  (name, source) = ("student{rng.below(names)}", [forager, wanderer, ""][rng.below(3)])
+  at = class.find_where(pupil => pupil.name == name) else return class.push(join(name, source))
+  if rng.chance(0.1) {
+    expect teacher.delete("/students/{class.remove(at).id}").status() == 204
+  } else if class[at].has_program and rng.chance(0.3) {
+    expect class[at].client.delete("/program").status() == 204
+    class[at].has_program = false
+  } else {
+    class[at].submit(source)
+  }
+}
+
+test "a season is paired fairly as students join late, sit out and are removed" with scenarios {
+  set_time_limit(5m)
+  (names, seed) = (each(4, 7, 14), each(1..=3))
+  with_server(() => {
+    teacher = log_in("teacher")
+    var rng = random.new(seed), class = List<Pupil>(), night = 0
+    for _ in 0..names { change_class(edit class, teacher, edit rng, names) }
+
+    for evening in 0..18 {
+      for _ in 0..2 { change_class(edit class, teacher, edit rng, names) }
+      if evening % 4 == 3 {
+        kill()
+        start([])
+      }
+
+      is_played = class.count(pupil => pupil.has_program) >= 2
+      if evening % 6 == 5 { wait(day) } else if is_played { play_night(teacher) }
+      if is_played {
+        night += 1
+        review(edit class, teacher.get("/nights/{night}"))
+      }
+
+      expect teacher.get("/nights").int_at("nights.size") == night
+      standings = teacher.get("/standings")
+      for row, pupil in class.sorted_by(each => (-each.points, each.name[..])) {
+        expect standings.text_at("standings.{row}.name") == pupil.name
+        expect standings.int_at("standings.{row}.points") == pupil.points
+      }
+    }
+  })
+}
+
+test "a newcomer is spared the bye, though they're last and it would cause no rematch"
+    with scenarios {
+  with_server(() => {
+    teacher = log_in("teacher")
+    for name in ["ann", "bo", "cy", "di"] { _ = enter(name, "") }
+    play_night(teacher)
+
+    eve = enter("eve", "")
+    play_night(teacher)
+    expect eve.get("/results/2").text_at("result") == "drew"
+  })
+}
