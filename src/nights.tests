@@ -119,3 +119,39 @@ test "a night starts cleanly while students change their programs" with scenario
       == scenarios.stored_rows("entries").size - 2
   })
 }
+
+test "until its match is played, a night has no replay and can't be followed" with scenarios {
+  with_server(() => {
+    (ann, _, teacher) = (enter("ann", forager), enter("bo", ""), log_in("teacher"))
+    id = teacher.get("/students").text_at("students.0.id")
+    replays = ["/results/1/games/1", "/results/1/games/2/turns/1/robots/1"]
+
+    // The teacher asks twice at once, and the match's score takes a while to save.
+    scenarios.set_disk_fault(:slow(2s))
+    asked = tasks.map_index(2, _ => teacher.post("/nights", "")).sorted_by(reply => reply.status())
+    expect asked[0].status() == 201 and is_still_playing(asked[1])
+
+    result = ann.get("/results/1")
+    expect result.text_at("result") == "waiting" and result.text_at("opponent") == "bo"
+    expect not result.contains("score") and not result.contains("never_ran")
+    expect ann.get("/results").json_at("results")
+      == `[{"night":1,"result":"waiting","opponent":"bo"}]`
+    expect teacher.get("/nights/1").json_at("students.0") == result.body
+    expect table_of(ann) == ["ann 0 0 0 0 0", "bo 0 0 0 0 0"]
+    for path in replays {
+      expect is_still_playing(ann.get(path))
+        and is_still_playing(teacher.get("/students/{id}{path}"))
+    }
+
+    scenarios.set_disk_fault(:ok)
+    wait(1m)
+    expect ann.get("/results").int_at("results.size") == 1
+    expect ann.get("/results/1").text_at("result") == "won"
+    expect replays.all(path => ann.get(path).status() == 200)
+    expect teacher.post("/nights", "").int_at("night") == 2
+  })
+}
+
+fn is_still_playing(reply: scenarios.Reply) -> Bool {
+  reply.status() == 409 and reply.text_at("error") == "still_playing"
+}
