@@ -24,10 +24,16 @@ pub fn picture(game: Game, side: Side) -> List<Text> {
   symbols: List<Text> = field.squares.map(seen => {
     square = seen.seen_from(side)
     if game.places.find(square) is some(id) and side_of(id) == side { return "{number_of(id)}" }
-    copy symbol_for(game.sighting(side, square))
+    copy symbol_for(game.outlook(side).sighting(square))
   })
 
   rows_of(symbols, width)
+}
+
+pub proof fn picture_keeps_rival_secret(one: Game, other: Game, side: Side) {
+  require one.looks_like(other, side)
+
+  claim picture(one, side) == picture(other, side)
 }
 
 // What one robot saw. It's the @ in the middle.

@@ -2,7 +2,7 @@
 //
 // Replays aren't stored, but played again from the seed and the programs. So a change to how a game
 // goes, here or in the modules that this uses, has to keep the old way for matches already played.
-part turn_rules
+part turn_rules, proofs/game
 
 import random
 import ./brain { Action, Decision, Outcome, Plan }
@@ -111,7 +111,9 @@ pub fn Game.play_turn(edit self, west: Program, east: Program) -> List<RobotTurn
   }
 
   // Then they all act at once.
-  claim @follows_from(old self, result.map(turn => turn.decision.outcome))
+  spec outcomes = result.map(turn => turn.decision.outcome)
+  claim @follows_from(old self, outcomes)
+  claim every id in 0..robot_count { result[id].effect == (old self).effect_for(id, outcomes) }
 
   sensed = List.filled_by(robot_count, id => @senses_of(id))
   decisions = List.filled_by(robot_count, id => {
@@ -137,7 +139,7 @@ fn Game.senses_of(self, id: RobotId) -> Senses {
   // Each robot rolls its own dice each turn, so that no program can disturb another robot's luck.
   var rng = random.stream(@seed, 1 + @turns_played * robot_count + id)
   Senses {
-    view: View(offset => @look(id, @places[id].moved(side_of(id), offset))),
+    view: @outlook(side_of(id)).view_from(@places[id]),
     memory: @robots[id].memory,
     carrying: @robots[id].carrying,
     turn: @turns_played + 1,
@@ -148,25 +150,34 @@ fn Game.senses_of(self, id: RobotId) -> Senses {
   }
 }
 
-fn Game.look(self, id: RobotId, target: Square?) -> Sighting {
-  square = target else return Sighting { is_wall: true }
-  seen = @sighting(side_of(id), square)
-  if square == @places[id] { Sighting { ..seen, occupant: :itself } } else { seen }
+// All that one team can see of a game. It has nothing of the other team's but where its robots are.
+pub type Outlook { side: Side, field: read Field, places: [Square], chalk: [Chalk] }
+  where places.size == robot_count, chalk.size == area
+
+pub fn Game.outlook(self, side: Side) -> Outlook {
+  Outlook { side, field: @field, places: @places, chalk: @chalk[Int(side)] }
 }
 
-// How a square looks to that side's team.
-pub fn Game.sighting(self, side: Side, square: Square) -> Sighting {
+fn Outlook.view_from(self, place: Square) -> View {
+  View(offset => {
+    square = place.moved(@side, offset) else return Sighting { is_wall: true }
+    seen = @sighting(square)
+    if square == place { Sighting { ..seen, occupant: :itself } } else { seen }
+  })
+}
+
+pub fn Outlook.sighting(self, square: Square) -> Sighting {
   occupant: Occupant = match @places.find(square) {
     none => :nobody
-    some(id) => if side_of(id) == side { :friend } else { :rival }
+    some(id) => if side_of(id) == @side { :friend } else { :rival }
   }
 
   Sighting {
     is_wall: @field.is_rock[square.index()],
-    is_home: square.is_home_of(side),
+    is_home: square.is_home_of(@side),
     has_berry: @field.berries[square.index()] > 0,
     occupant,
-    chalk: @chalk[Int(side)][square.index()],
+    chalk: @chalk[square.index()],
   }
 }
 
@@ -186,6 +197,7 @@ fn Game.carry_out(edit self, outcomes: [Outcome]) -> List<Effect> {
   }
 
   claim @follows_from(old self, outcomes)
+  claim every id in 0..robot_count { result[id] == (old self).effect_for(id, outcomes) }
 
   wishes = List.filled_by(robot_count, id => @wish(id, outcomes[id]))
   ends = movement.settle(@places, wishes)
@@ -200,6 +212,8 @@ fn Game.carry_out(edit self, outcomes: [Outcome]) -> List<Effect> {
     invariant every later in id..robot_count { @is_untouched(old self, later) }
     invariant @has_scored(old self, outcomes, id)
     invariant @keeps_the_rest(old self)
+    invariant effects.size == id
+    invariant every done in 0..id { effects[done] == (old self).effect_for(done, outcomes) }
 
     effects.push(@act(id, outcomes[id], wishes[id], ends[id]))
   }
@@ -222,6 +236,14 @@ fn Game.act(edit self, id: RobotId, outcome: Outcome, wish: Square, end: Square)
   claim @places == old @places and @turns_played == old @turns_played
   claim @berries_in_all() == (old self).berries_in_all()
   claim (result is :forfeited) == (outcome is :forfeits(_))
+  claim if outcome is :acts(plan) {
+    result == match plan.action {
+      :step(_) if wish == @places[id] => :hit_wall
+      :step(_) => if end == @places[id] { :hit_robot } else { :moved }
+      action => (old self).effect_in_place(id, action)
+    }
+  }
+
   claim every other in 0..robot_count {
     if other != id or result is :forfeited { @is_untouched(old self, other) }
   }

@@ -52,9 +52,12 @@ spec fn Game.picked_by(self, id: RobotId, outcome: Outcome) -> Int {
   if action_of(outcome) is :pick and can_pick { 1 } else { 0 }
 }
 
+spec fn Game.is_at_home(self, id: RobotId) -> Bool {
+  @places[id].x == if id < 3 { 0 } else { 14 }
+}
+
 spec fn Game.dropped_by(self, id: RobotId, outcome: Outcome) -> Int {
-  is_home = @places[id].x == if id < 3 { 0 } else { 14 }
-  if action_of(outcome) is :drop and is_home { @robots[id].carrying } else { 0 }
+  if action_of(outcome) is :drop and @is_at_home(id) { @robots[id].carrying } else { 0 }
 }
 
 // A robot's numbers and berries, and the square that it began on, follow from its own choice alone.
@@ -71,6 +74,25 @@ spec fn Game.has_acted(self, before: Game, id: RobotId, outcome: Outcome) -> Boo
     and @field.berries[at] == before.field.berries[at] - picked
     and @chalk[team][at] == chalk
     and @chalk[1 - team][at] == before.chalk[1 - team][at]
+}
+
+// What a replay says came of a robot's turn.
+spec fn Game.effect_for(self, id: RobotId, outcomes: [Outcome]) -> Effect {
+  require outcomes.size == robot_count
+
+  :acts(plan) = outcomes[id] else return :forfeited
+  if plan.action is not :step(_) { return @effect_in_place(id, plan.action) }
+  if @lets_step(id, outcomes) { return :moved }
+  if @is_open(@aim(id, plan.action)) { :hit_robot } else { :hit_wall }
+}
+
+spec fn Game.effect_in_place(self, id: RobotId, action: Action) -> Effect {
+  match action {
+    :pick if @field.berries[@places[id].index()] == 0 => :no_berry
+    :pick => if @robots[id].carrying < 3 { :picked } else { :basket_full }
+    :drop => if @is_at_home(id) { :delivered(@robots[id].carrying) } else { :not_home }
+    :step(_) | :wait => :waited
+  }
 }
 
 spec fn Game.has_same_square(self, before: Game, at: Int) -> Bool {
