@@ -115,3 +115,34 @@ test "a student can't tell apart two rival programs whose robots move alike" {
   expect shown_to_bo("always set a to 5, mark 3, move east", seat, number)
     == shown_to_bo("if robot > 3 then pick\nalways move east\nalways fly", seat, number)
 }
+
+// Another program with the same actions, which keeps other numbers and chalk on other lines. It
+// forfeits wherever the original waits, and the original mustn't read chalk.
+fn disguised(source: Str) -> Text {
+  rules =
+    source.replace(" a ", " c ").replace(" a,", " c,").replace("then wait", "then mark 10, pick")
+  "# Top secret\nif robot > 3 then pick\n{rules.replace("then ", "then set d to turn, mark 7, ")}\nfly"
+}
+
+test "a rival's rules, numbers, chalk and forfeits show in no replay, on any field" (
+  seed: Int,
+  picks: List<(u8, u8)>,
+  seat: Seat,
+  number: GameNumber,
+  turn: TurnNumber,
+) {
+  rules = samples.mixed_up(picks).lines().filter(line => not line.contains("chalk")).join("\n")
+  rival = "if dice = 1 then wait\n{rules}"
+
+  // Bo's robots follow Ann's, so that they're often where she has chalked.
+  spy = "if see chalk then move north\nif see rival then move toward rival\n{forager}"
+  shown = [rival, disguised(rival)].map(source => {
+    var programs = [parse(source), parse(source)]
+    programs[Int(seat)] = parse(spy)
+    contest = Contest { seed, programs }
+    recording = Recording { contest, number, seat, opponent: "ann", scored: contest.play() }
+    (recording.replay(), List.filled_by(3, robot => recording.explanation(turn, robot + 1)))
+  })
+
+  expect shown[0] == shown[1]
+}
