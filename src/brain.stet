@@ -61,7 +61,6 @@ pub fn decide(program: Program, senses: Senses) -> Decision {
     spec whole = fresh.turn(program, max_passes)
     spec rest = mind.turn(program, max_passes - pass)
 
-    invariant mind.senses == senses
     invariant if whole returns end { rest returns same and same == end }
     invariant if whole fails fault { rest fails fault }
 
@@ -137,11 +136,6 @@ fn Mind.judge(self, rule: Rule) -> Verdict {
   claim if fits fails fault { fails fault } else { succeeds and (result is :fired) == fits }
 
   for index, condition in rule.conditions {
-    spec whole = @meets_all(rule.conditions, 0)
-    spec rest = @meets_all(rule.conditions, index)
-
-    invariant if whole fails fault { rest fails fault } else { rest == whole }
-
     if @answer(condition.question) == condition.is_negated { return :skipped(index) }
   }
 

@@ -118,19 +118,8 @@ fn pair_by_history(state: State, students: [Text]) -> Pairing {
   }
 
   entrants = students.map(student => entrant(state, student, students))
-  prove every one in 0..students.size {
-    every other in 0..students.size {
-      pairing.has_not_met(entrants, one, other)
-        == not have_met(state.matches, students[one], students[other])
-    }
-  }
 
   prove pairing.histories_agree(entrants)
-  prove every way: Pairing {
-    if way.seats_everyone(students.size) {
-      way.has_no_rematch(entrants) == is_fresh(way, state.matches, students)
-    }
-  }
 
   pairing.pair(entrants)
 }

@@ -59,19 +59,6 @@ pub spec fn matching_is_exact() -> Bool {
   }
 }
 
-pub spec fn Pairing.place_of(self, id: Id) -> Int? {
-  @pairs.find_where(pair => pair.0 == id or pair.1 == id)
-}
-
-pub proof fn has_one_place(pairing: Pairing, id: Id) {
-  require pairing.seats_for(id) == 1
-
-  claim (pairing.place_of(id) is none) == (pairing.bye == id)
-  claim every place, pair in pairing.pairs {
-    (pair.0 == id or pair.1 == id) == (pairing.place_of(id) == place)
-  }
-}
-
 // Students with equal points keep the order that they're given in.
 pub fn pair(entrants: [Entrant]) -> Pairing {
   require entrants.all(entrant => entrant.meetings.size == entrants.size)
@@ -107,7 +94,6 @@ pub fn pair(entrants: [Entrant]) -> Pairing {
   if waiting.size % 2 == 1 { pairing.bye = waiting.remove(choose_bye(entrants, waiting)) }
 
   while not waiting.is_empty() {
-    invariant waiting.size % 2 == 0
     invariant every id in waiting { id < entrants.size }
     invariant every pair in pairing.pairs { pair.0 < entrants.size and pair.1 < entrants.size }
     invariant if can_avoid {
@@ -145,10 +131,6 @@ fn choose_bye(entrants: [Entrant], waiting: [Id]) -> Size {
   strangers = links(entrants, waiting, times_met: 0)
   chosen = first_affordable(nobody + 1, in_turn, strangers)
   proof if is_in_reach(entrants, waiting) and waiting.size % 2 == 1 {
-    prove every link in in_turn { link.0 == nobody and 0 <= link.1 < nobody }
-    prove every place in 0..nobody { in_turn.has((nobody, place)) }
-    prove are_one_places_links(nobody + 1, in_turn, strangers)
-    prove links_strangers(in_turn + strangers, entrants, waiting)
     fresh_means_linked(in_turn + strangers, entrants, waiting)
     prove every partners: Partners {
       if partners.are_fresh(entrants, waiting) and partners.of(nobody) == chosen.1 {
@@ -187,17 +169,6 @@ fn choose_pair(entrants: [Entrant], waiting: [Id]) -> Link {
   own_count = all.partition_point(link => link.0 == all[0].0)
   chosen = first_affordable(waiting.size, all[..own_count], all[own_count..])
   proof if is_in_reach(entrants, waiting) and waiting.size % 2 == 0 {
-    prove every partners: Partners {
-      if partners.are_fresh(entrants, waiting) {
-        0 < partners.of(0) < waiting.size
-          and has_not_met(entrants, waiting[0], waiting[partners.of(0)])
-      }
-    }
-
-    prove fewest == 0
-    prove all[..own_count] + all[own_count..] == all
-    prove are_one_places_links(waiting.size, all[..own_count], all[own_count..])
-    prove links_strangers(all, entrants, waiting)
     fresh_means_linked(all, entrants, waiting)
     prove every partners: Partners {
       if partners.are_fresh(entrants, waiting) and partners.of(chosen.0) == chosen.1 {
@@ -238,17 +209,7 @@ fn links(entrants: [Entrant], waiting: [Id], times_met: Int) -> List<Link> {
     invariant times_met != 0
       or every link in found { has_not_met(entrants, waiting[link.0], waiting[link.1]) }
 
-    spec earlier = found
     for other in place + 1..waiting.size {
-      invariant every link in found { 0 <= link.0 < link.1 < waiting.size and link.0 <= place }
-      invariant every link in earlier { found.has(link) }
-      invariant times_met != 0 or every done in place + 1..other {
-        if has_not_met(entrants, id, waiting[done]) { found.has((place, done)) }
-      }
-
-      invariant times_met != 0
-        or every link in found { has_not_met(entrants, waiting[link.0], waiting[link.1]) }
-
       if entrants[id].meetings[waiting[other]] == times_met { found.push((place, other)) }
     }
   }
@@ -269,23 +230,21 @@ fn first_affordable(place_count: Size, choices: [Link], others: [Link]) -> Link 
   claim if is_possible { can_pair_off_with(place_count, choices + others, result) }
 
   best = most_pairs(place_count, choices + others)
-  proof counts_tell(place_count, choices + others)
 
   var too_few = 0, enough = choices.size
   while too_few + 1 < enough {
     invariant 0 <= too_few <= enough <= choices.size
-    invariant if is_possible {
-      too_few < enough and can_pair_off(place_count, choices[..enough] + others)
-    }
 
-    invariant if is_possible and too_few > 0 {
-      not can_pair_off(place_count, choices[..too_few] + others)
+    // The first `enough` choices let everyone be paired, and the first `too_few` don't.
+    invariant if is_possible {
+      too_few < enough
+        and can_pair_off(place_count, choices[..enough] + others)
+        and (too_few == 0 or not can_pair_off(place_count, choices[..too_few] + others))
     }
 
     count = (too_few + enough) / 2
     allowed = choices[..count] + others
     if most_pairs(place_count, allowed) < best { too_few = count } else { enough = count }
-    proof counts_tell(place_count, allowed)
   }
 
   proof if is_possible {

@@ -31,7 +31,6 @@ pub fn keeps_rival_secret(
 
   claim result
 
-  proof senses_alike(one, other, side)
   these = one.play_turn(programs[0], programs[1])
   those = other.play_turn(other_programs[0], other_programs[1])
 
@@ -64,14 +63,6 @@ pub fn keeps_rival_secret(
         and every id in 0..robot_count { side_of(id) != side or these[id] == those[id] }
     }
   )
-}
-
-proof fn senses_alike(one: Game, other: Game, side: Side) {
-  require one.looks_like(other, side)
-
-  claim every id in 0..robot_count {
-    if side_of(id) == side { one.senses_of(id) == other.senses_of(id) }
-  }
 }
 
 proof fn goes_alike(

@@ -46,7 +46,6 @@ proof fn counts_the_seat(matches: Matches, night: Int, students: [Text], drawn: 
     count == if drawn.bye == id { 0 } else { 1 }
   }
 
-  pairing.has_one_place(drawn, id)
   match drawn.place_of(id) {
     some(place) => counts_one_seat(matches, students[id], (night, place))
     none => counts_no_seat(matches, students[id], night)

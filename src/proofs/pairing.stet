@@ -34,14 +34,6 @@ spec fn can_pair_off_with(count: Int, links: [Link], link: Link) -> Bool {
   }
 }
 
-proof fn counts_tell(count: Size, links: [Link]) {
-  require links.size <= 1 << 48
-
-  claim if matching_is_exact() and most_pairs(count, links) returns found {
-    2 * found <= count and (2 * found == count) == can_pair_off(count, links)
-  }
-}
-
 // In an odd class, whoever has the bye is paired with one more place at the end.
 spec fn Partners.are_fresh(self, entrants: [Entrant], waiting: [Id]) -> Bool {
   @pairs_off(waiting.size + waiting.size % 2) and every place, id in waiting {
@@ -94,10 +86,7 @@ proof fn after_a_pair(entrants: [Entrant], waiting: [Id], partners: Partners, lo
 
   claim can_pair_afresh(entrants, waiting.without(high).without(low))
 
-  spec left = waiting.without(high).without(low)
   the_rest_pair_off(partners, waiting.size, low, high)
-  prove every place, id in left { id == waiting[former(place, low, high)] }
-  prove partners.without(waiting.size, low, high).are_fresh(entrants, left)
 }
 
 proof fn after_the_bye(entrants: [Entrant], waiting: [Id], partners: Partners, place: Int) {
@@ -107,8 +96,6 @@ proof fn after_the_bye(entrants: [Entrant], waiting: [Id], partners: Partners, p
   claim can_pair_afresh(entrants, waiting.without(place))
 
   the_rest_pair_off(partners, waiting.size + 1, place, waiting.size)
-  prove partners.without(waiting.size + 1, place, waiting.size)
-    .are_fresh(entrants, waiting.without(place))
 }
 
 // These links join just the strangers, and join everyone to the bye if there is one.
@@ -145,17 +132,18 @@ proof fn last_choice_is_used(count: Int, choices: [Link], others: [Link], last: 
   require last == 0 or not can_pair_off(count, choices[..last] + others)
 
   claim can_pair_off_with(count, choices + others, choices[last])
+}
 
-  spec allowed = choices[..last + 1] + others
-  spec choice = choices[last]
-  prove every partners: Partners {
-    if partners.keeps_to(count, allowed) {
-      partners.keeps_to(count, choices + others) and partners.of(choice.0) == choice.1
-    }
-  } by {
-    prove last == 0 or not partners.keeps_to(count, choices[..last] + others)
-    prove partners.keeps_to(count, choices + others)
-    prove joins(allowed, choice.0, partners.of(choice.0))
+pub spec fn Pairing.place_of(self, id: Id) -> Int? {
+  @pairs.find_where(pair => pair.0 == id or pair.1 == id)
+}
+
+proof fn has_one_place(pairing: Pairing, id: Id) {
+  require pairing.seats_for(id) == 1
+
+  claim (pairing.place_of(id) is none) == (pairing.bye == id)
+  claim every place, pair in pairing.pairs {
+    (pair.0 == id or pair.1 == id) == (pairing.place_of(id) == place)
   }
 }
 
@@ -227,8 +215,6 @@ proof fn at_the_start(pairing: Pairing, entrants: [Entrant], waiting: [Id]) {
   }
 
   prove every at, id in waiting { waiting.find(id) == at } by { is_found_there(waiting, at, id) }
-  prove every id: Id { id >= entrants.size or waiting.find(id) is not none }
-  prove every place in 0..count { partners.of(place) == pairing.partner_in(waiting, place) }
   prove every place in 0..count {
     other = partners.of(place)
     0 <= other < count
@@ -240,6 +226,4 @@ proof fn at_the_start(pairing: Pairing, entrants: [Entrant], waiting: [Id]) {
   } by {
     partners_are_mutual(pairing, entrants, waiting, place)
   }
-
-  prove partners.are_fresh(entrants, waiting)
 }
