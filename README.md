@@ -115,33 +115,59 @@ toward something that it can't see, or has no action after 20 passes through its
 
 ## What's proved, and what isn't
 
-Proved, for every program and field:
-- No two robots are ever on the same square. The rule that settles their steps looks only at where
-  each started and where it's stepping, and not at their order.
+### Proved, for every program and field
 - Reading a program and playing a turn never crash or run forever. A robot makes at most 20 checks
   for each line of its program, and a game stops after 100 turns.
-- A robot loses its turn just when its own decision is a forfeit. It then keeps its square, its
-  numbers and its berries, and the berries and chalk under it stay as they were.
-- No turn makes or loses a berry.
-- The pairing puts each entrant in exactly one pair, or gives them the one bye.
-- The two games assign each student each side once, and the larger total wins.
+- A robot loses its turn for just the mistakes listed above. Otherwise it makes the notes and takes
+  the ending of the first rule that fits ([src/rulebook.stet](src/rulebook.stet)). This starts from
+  the program as it was read, and from what the robot senses. Of `move toward` and `move randomly`,
+  it says only that the robot waits or tries a free square.
+- Each robot decides by its own team's program, from the game as the turn began. Then they all
+  move, pick, drop, chalk and score by rules that take no account of their order, and nothing else
+  changes ([src/turn_rules.stet](src/turn_rules.stet)).
+- No two robots are ever on the same square, and no turn makes or loses a berry.
+- A robot that forfeits keeps its square, its numbers and its berries, and the berries and chalk
+  under it stay as they were. The others fare just as if it had waited.
+- The score that's saved for a student is what the program that they entered that night delivered,
+  from the west in one game and from the east in the other, on one field. Who was drawn first makes
+  no difference to either total, and the larger total wins.
+- If two rivals' robots choose the same actions in a turn, then your robots' turns and your picture
+  of the field are the same against both, whatever the rivals' rules, numbers, chalk and forfeits.
+  This stops short of the replies that are built from those.
 
-Checked as the server runs, with nothing saved or shown if the check fails:
-- Each program is entered in the night and gets one match or the bye. A match is scored once, and
-  what's been played never changes.
-- Only its student changes a program, unless the teacher removes them from the class.
-- A replay ends with the score that was saved.
+### Proved of the saved data
+These take the store's tables and indexes on trust. They're about what a change saves, and don't
+say that drawing a night or playing a match never crashes, which is only tested.
+- A night has no rematch if the students with a program could be paired with none, given all the
+  saved matches. **This supposes that the graph library's matching pairs everyone whenever that's
+  possible.** The library doesn't prove that, so it's tested here on graphs of up to 100.
+- No route or job breaks these rules, which are also checked at every change:
+  - Each program is entered in a new night as it stands, and gets one match or the bye.
+  - A night, its entries and its pairs never change once drawn, and nor does a score. The job that
+    plays a match keeps that by checking, on every call, that it has no score yet.
+  - Students enroll themselves, and only the teacher removes them.
+  - Only its student changes a program, unless the teacher removes them from the class.
+- Every match belongs to a night and has both its programs, in any data that this server wrote.
 
-Only tested:
-- That no rematch is made if one can be avoided. This is compared with trying every pairing, for
-  every history of up to six students and for random ones of up to ten. So far as that allows,
-  students get the nearest opponent in the standings, which has example tests.
-- What each word of the language does, and which mistakes are forfeits.
-- Making the field, and adding up a match's scores and the standings.
-- That a faulty robot affects the others just as a waiting one would, and that swapping the
-  students' sides swaps their scores.
-- That the rules reported as never run are those that no replay shows firing.
-- That no student sees another's rules, numbers or chalk. The compiler limits which functions open
-  a stored program, but a replay has to open both.
-- The schedule, crashes and disk faults in the middle of a night, and a full class of 100 with the
-  slowest programs, whose night takes under a minute.
+### Only checked as the server runs
+- A class has at most 100 students.
+- A replay ends with the score that was saved, or it isn't shown.
+
+### Only tested
+- That a night has the fewest rematches when some can't be avoided. This is compared with trying
+  every pairing for up to ten students, and with a count made by algebra for up to 100.
+- That students get the nearest opponent in the standings, who gets the bye, and the standings
+  themselves. Seasons of up to 18 nights, in which students join late, sit out and are removed, are
+  compared with a plain model.
+- How a program's text is read, what a robot senses, which free square it chooses, and making the
+  field.
+- The count of a student's forfeits, the rules and sentences in a replay, and that the rules
+  reported as never run are those that no replay shows firing.
+- That no reply has another student's rules, numbers or chalk. Replays are compared for generated
+  pairs of rivals that act alike, and the server's replies for one such pair. The compiler limits
+  which functions open a stored program, but a replay has to open both. How long a replay takes does
+  depend on the rival's program.
+- That old matches still replay. [56 matches](src/golden/matches.txt) are pinned turn for turn. They
+  use every word of the language, every kind of forfeit, and 20 lines that can't be read.
+- The schedule, the refusals while a night is being played, crashes and disk faults in the middle of
+  one, and a full class of 100 with the slowest programs, whose night takes under a minute.

@@ -1,5 +1,5 @@
-// What a program means, as README.md tells it to students. Only claims use this. It shares no
-// function with the code that runs a program, so that one slip can't change both.
+// What a program means, as README.md tells it to students. Only claims use this. It shares only the
+// robot's senses with the code that runs a program, so that a slip in that code can't change both.
 part of brain
 
 // Whether this is what the rulebook gives a robot with that program and those senses.
