@@ -167,7 +167,7 @@ say that drawing a night or playing a match never crashes, which is only tested.
   pairs of rivals that act alike, and the server's replies for one such pair. The compiler limits
   which functions open a stored program, but a replay has to open both. How long a replay takes does
   depend on the rival's program.
-- That old matches still replay. [56 matches](src/golden/matches.txt) are pinned turn for turn. They
+- That old matches still replay. [57 matches](src/golden/matches.txt) are pinned turn for turn. They
   use every word of the language, every kind of forfeit, and 20 lines that can't be read.
 - The schedule, the refusals while a night is being played, crashes and disk faults in the middle of
   one, and a full class of 100 with the slowest programs, whose night takes under a minute.

@@ -36,9 +36,13 @@ fn rows() -> List<Row> {
   })
 }
 
+fn contest_with(seed: Int, rule: Str) -> Contest {
+  Contest { seed, programs: [parse("{rule}\n{base}"), parse(base)] }
+}
+
 // The digest has what happened and not a replay's sentences, which are free to be reworded.
 fn outcome_of(seed: Int, rule: Str) -> Text {
-  contest = Contest { seed, programs: [parse("{rule}\n{base}"), parse(base)] }
+  contest = contest_with(seed, rule)
   var digest = Sha256(), totals = [0, 0]
   for number in 1..=2 {
     ended = contest.play_game(number, (game, turns) => {
@@ -78,4 +82,27 @@ test "each thing, direction, slot and symbol of the language is in a pinned rule
   expect Slot.all.all(slot => words.has(slot.name))
   expect Operator.all.all(operator => words.has(operator.symbol))
   expect Comparison.all.all(comparison => words.has(comparison.symbol))
+}
+
+test "each kind of forfeit happens in a pinned match" {
+  var kinds = Set<Text>()
+  for row in rows() {
+    _ = contest_with(row.seed, row.rule).play_game(
+      1,
+      (_, turns) => for turn in turns {
+        if turn.decision.outcome is :forfeits(fault) { kinds.add(kind_of(fault)) }
+      },
+    )
+  }
+
+  expect kinds.size == 6
+}
+
+table kind_of(fault: brain.Fault) -> Str {
+  :unreadable_line     => "unreadable"
+  :divided_by_zero     => "division"
+  :number_too_large(_) => "too large"
+  :bad_mark(_)         => "mark"
+  :not_in_sight(_)     => "not in sight"
+  :endless             => "endless"
 }

@@ -56,3 +56,4 @@
 4379285836873633276 | 00:72 7ef816305695 | always wait.
 3164357140113930630 | 00:69 6d9d8970ca2a | else wait
 2422840841929620396 | 00:73 59f487fd1a99 | wait
+2027010720270107202 | 45:54 15b3b7b8e1fb | if dice = 1 then move toward rival
