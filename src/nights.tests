@@ -155,3 +155,32 @@ test "until its match is played, a night has no replay and can't be followed" wi
 fn is_still_playing(reply: scenarios.Reply) -> Bool {
   reply.status() == 409 and reply.text_at("error") == "still_playing"
 }
+
+test "a night that was cut short is finished before the next is drawn from its results"
+    with scenarios {
+  set_time_limit(2m)
+  with_server(() => {
+    for number in 0..16 {
+      _ = enter("student{number.zero_pad(2)}", "if turn > {100 - 5 * number} then wait\n{forager}")
+    }
+
+    // The server dies just after a night is drawn, and is down until the next is due.
+    teacher = log_in("teacher")
+    scenarios.set_disk_fault(:slow(2s))
+    expect teacher.post("/nights", "").status() == 201
+    kill()
+    scenarios.set_disk_fault(:ok)
+    move_clock(day)
+    start([])
+    wait(2m)
+
+    // Winners meet winners, apart from one if their number is odd.
+    (first, second) = (teacher.get("/nights/1"), teacher.get("/nights/2"))
+    rows = List.filled_by(16, row => "students.{row}")
+    winners = rows.filter(row => first.text_at("{row}.result") == "won")
+    names = winners.map(row => first.text_at("{row}.name"))
+    expect winners.size >= 4
+    expect winners.count(row => not names.has(second.text_at("{row}.opponent"))) == winners.size % 2
+    expect teacher.get("/nights").int_at("nights.size") == 2
+  })
+}
