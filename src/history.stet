@@ -57,14 +57,19 @@ pub MatchIndexes is store.Indexes<MatchKey, Match> {
     }
 
     if row.progress is :due(time) { @due.add(time) }
-    for seat in Seat.all {
-      student = row.student(seat)
-      @seats.add_unique((student, key.0))
-      @meetings.add((student, row.student(seat.other())))
-      if row.progress is :played(showings) {
-        result = contest.result_for(showings[Int(seat)], showings[Int(seat.other())])
-        @results.add((student, result.name))
-      }
-    }
+
+    // A proof about `all_by` can't see through a loop here.
+    @add_seat(key.0, row, :first)
+    @add_seat(key.0, row, :second)
+  }
+}
+
+fn MatchIndexes.add_seat(edit self, night: Int, row: Match, seat: Seat) {
+  student = row.student(seat)
+  @seats.add_unique((student, night))
+  @meetings.add((student, row.student(seat.other())))
+  if row.progress is :played(showings) {
+    result = contest.result_for(showings[Int(seat)], showings[Int(seat.other())])
+    @results.add((student, result.name))
   }
 }

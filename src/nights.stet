@@ -30,7 +30,7 @@ data Started is Json { night: Int }
 
 fn start_extra_night(teacher: Staff<Text>, request: Request) -> Response {
   database.write(request, teacher, (state, tx) => {
-    if state.matches.all_by(it => it.due.index).count() > 0 {
+    if state.is_playing() {
       fail error.conflict("the last night's matches are still being played", code: "still_playing")
     }
 

@@ -66,6 +66,10 @@ pub State is saved_state.Stored {
       tx.keeps_rule("a night is drawn once, and a match is scored once", is_history_kept)
     proved require kept_is_history_kept
 
+    is_in_turn = nights.all_changes(before.nights, (_, _, _) => not before.is_playing())
+    kept_is_in_turn = tx.keeps_rule("a night waits for every earlier match's score", is_in_turn)
+    proved require kept_is_in_turn
+
     is_everyone_drawn = nights.all_changes(before.nights, (number, _, night) => {
       programs.all().keys().all(student => {
         byes = if night?.bye == student { 1 } else { 0 }
@@ -82,6 +86,12 @@ pub State is saved_state.Stored {
       proved require if before.is_valid() { is_everyone_drawn }
     }
   }
+}
+
+pub fn State.is_playing(self) -> Bool {
+  claim result == any key: MatchKey { @matches.row(key) is some(row) and row.progress is :due(_) }
+
+  not @matches.all_by(it => it.due.index).keys().is_empty()
 }
 
 // Every match belongs to a night, and has both of its programs to be played with.

@@ -5,11 +5,19 @@ import ./contest { Showing }
 // Returns whether the rules let `user_id` make this edit to a class of Ann and Bo, whose first
 // match has been played and whose second is due.
 fn is_allowed(user_id: Str, make_edit: fn(edit State)) -> Bool {
+  is_allowed_after(unplayed, user_id, make_edit)
+}
+
+fn is_allowed_between_nights(make_edit: fn(edit State)) -> Bool {
+  is_allowed_after(played, "", make_edit)
+}
+
+fn is_allowed_after(second_match: Match, user_id: Str, make_edit: fn(edit State)) -> Bool {
   var before = State {}
   for name in ["ann", "bo"] { enroll(edit before, name) }
   before.programs.put("ann", program_of("ann"))
   draw(edit before, 1, played)
-  draw(edit before, 2, unplayed)
+  draw(edit before, 2, second_match)
 
   role = if user_id == "teacher" { teacher_role } else { 0 }
   var after = copy before, tx = saved_state.fake_tx(user_id, Moment.epoch(), role)
@@ -67,14 +75,19 @@ fn draw(edit state: State, night: Int, row: Match?, bye: Text? = none) {
 }
 
 test "each program is entered, and gets one match or the bye" {
-  expect is_allowed("", state => draw(edit state, 3, unplayed))
-  expect is_allowed("", state => draw(edit state, 3, none, bye: "ann"))
-  expect not is_allowed("", state => draw(edit state, 3, none))
-  expect not is_allowed("", state => draw(edit state, 3, unplayed, bye: "ann"))
-  expect not is_allowed("", state => {
+  expect is_allowed_between_nights(state => draw(edit state, 3, unplayed))
+  expect is_allowed_between_nights(state => draw(edit state, 3, none, bye: "ann"))
+  expect not is_allowed_between_nights(state => draw(edit state, 3, none))
+  expect not is_allowed_between_nights(state => draw(edit state, 3, unplayed, bye: "ann"))
+  expect not is_allowed_between_nights(state => {
     draw(edit state, 3, unplayed)
     state.entries.put((3, "ann"), program_of("ann", "always pick"))
   })
+}
+
+test "a night waits for every earlier match's score" {
+  expect is_allowed_between_nights(state => draw(edit state, 3, unplayed))
+  expect not is_allowed(each("", "teacher"), state => draw(edit state, 3, unplayed))
 }
 
 test "a night is drawn once, and a match is scored once" {
