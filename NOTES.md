@@ -22,13 +22,15 @@
 6. My replay shows the game that was scored, and a rule that the teacher is told never ran fired in
    neither game.
 7. No other student can read or change my program.
+8. I'm paired by my whole record: no night is drawn until every earlier match has its score.
 
 ## Other rules that a user would notice
 - A class has at most 100 students.
 - A program plays every night until it's replaced or withdrawn. A night uses each program as it was
   when the night began, and isn't played if there are fewer than two.
 - If the server is down at two, it plays one night when it's back, however many it missed.
-- An extra night counts like any other, and is refused while matches are still being played.
+- An extra night counts like any other, and is refused while matches are still being played. The
+  night at two waits for them instead.
 - Avoiding a rematch comes before similar records, and before sharing out byes. Once rematches can't
   be avoided, those who have met least are paired first. Chance breaks ties in points.
 - The bye goes to the lowest ranked of those who've had fewest, and last to someone who has never

@@ -143,6 +143,7 @@ say that drawing a night or playing a match never crashes, which is only tested.
   possible.** The library doesn't prove that, so it's tested here on graphs of up to 100.
 - No route or job breaks these rules, which are also checked at every change:
   - Each program is entered in a new night as it stands, and gets one match or the bye.
+  - No night is drawn until every earlier match has its score.
   - A night, its entries and its pairs never change once drawn, and nor does a score. The job that
     plays a match keeps that by checking, on every call, that it has no score yet.
   - Students enroll themselves, and only the teacher removes them.

@@ -24,16 +24,13 @@ pub fn add_routes(edit router: http.Router<Text>, local: Zone) {
   router.background(() => jobs.when_due(database, s => s.matches.times(it => it.due), play_match))
 }
 
+// If this fails, `jobs.daily` tries it again within a minute.
 fn start_on_schedule(edit state: State, edit tx: Tx) { _ = start_night(edit state, tx.now) }
 
 data Started is Json { night: Int }
 
 fn start_extra_night(teacher: Staff<Text>, request: Request) -> Response {
   database.write(request, teacher, (state, tx) => {
-    if state.is_playing() {
-      fail error.conflict("the last night's matches are still being played", code: "still_playing")
-    }
-
     night = start_night(edit state, tx.now)
       else fail error.conflict("a night needs two students with programs", code: "too_few_programs")
     http.json_of(201, Started { night })
@@ -42,7 +39,13 @@ fn start_extra_night(teacher: Staff<Text>, request: Request) -> Response {
 
 // Returns the night's number, or none if there's no match to play.
 inline fn start_night(edit state: State, now: Moment) -> Int? {
-  claim (result is not none) == ((old state).programs.size() >= 2)
+  claim fails == (old state).is_playing()
+  claim if succeeds { (result is not none) == ((old state).programs.size() >= 2) }
+
+  // Students are paired by their records, so those have to be complete.
+  if state.is_playing() {
+    fail error.conflict("the last night's matches are still being played", code: "still_playing")
+  }
 
   var students = state.programs.all().keys()
   if students.size < 2 { return none }

@@ -78,7 +78,9 @@ test "winners meet winners on the second night, and nobody meets twice" {
   }
 
   state.nights.put(1, Night { started_at: tx.now, bye: none })
-  expect start_night(edit state, tx.now) == 2 and start_night(edit state, tx.now) == 3
+  expect start_night(edit state, tx.now) == 2
+  for place in 0..2 { play_match(edit state, edit tx, (2, place)) }
+  expect start_night(edit state, tx.now) == 3
   expect state.matches.get((2, 0))?.students.sorted() == ["ann", "di"]
   for other in ["bo", "cy", "di"] {
     expect state.matches.count_by(it => it.meetings, ("ann", other)) == 1
