@@ -47,3 +47,20 @@ test "the teacher reads programs but has none, and a student reads only their ow
     expect scenarios.stored_rows("programs").is_empty()
   })
 }
+
+// What the server is keeping for a day, so that it can answer a repeat of each write.
+fn kept_replies() -> List<Size> {
+  scenarios.stored_rows("kit_keys_used").map(row => row.value.size)
+}
+
+test "submitting over and over doesn't pile up copies of the program" with scenarios {
+  with_server(() => {
+    ann = enroll("ann")
+    for attempt in 0..3 {
+      keyed = ann.with_header("idempotency-key", "attempt-{attempt}")
+      expect keyed.put("/program", "\u{1}".repeat(8_000), :text).int_at("problems.size") == 1
+    }
+
+    expect kept_replies().size == 3 and kept_replies().sum() < 3_000
+  })
+}
