@@ -64,3 +64,24 @@ test "submitting over and over doesn't pile up copies of the program" with scena
     expect kept_replies().size == 3 and kept_replies().sum() < 3_000
   })
 }
+
+test "a write keeps little whatever was sent, and its repeat changes nothing" (
+  line: Text,
+  count: u8,
+) with scenarios {
+  source = "{line.replace("\n", " ").first_bytes(79)}\n".repeat(count % 101)
+  with_server(() => {
+    ann = enroll("ann")
+    submitter = ann.with_header("idempotency-key", "submit")
+    withdrawer = ann.with_header("idempotency-key", "withdraw")
+    first = submitter.put("/program", source, :text)
+    expect first.text_at("source") == source and withdrawer.delete("/program").status() == 204
+
+    _ = ann.put("/program", "always pick", :text)
+    expect submitter.put("/program", source, :text).body == first.body
+    expect submitter.put("/program", "always drop", :text).text_at("error") == "key_reused"
+    expect withdrawer.delete("/program").status() == 204
+    expect ann.get("/program").text_at("source") == "always pick"
+    expect kept_replies().size == 2 and kept_replies().all(size => size < 1_000)
+  })
+}
