@@ -33,17 +33,20 @@ fn view_of(source: Str) -> ProgramView {
 }
 
 // The body is the program's text. One with problems is saved too, and the reply lists them.
-fn submit(caller: SignedIn<Text>, request: Request, body: http.Body) -> Response {
+fn submit(caller: SignedIn<Text>, request: Request, body: http.Body) -> ProgramView {
   text = body.bytes.utf8() else fail error.bad_request("a program has to be UTF-8 text")
   source =
     Source.of(text) else fail error.new(413, "a program can have at most 100 lines and 8,000 bytes")
 
-  view = view_of(source)
-  database.write(request, caller, (state, tx) => {
+  // The write's own response is kept for a day under each idempotency key, so it's left empty. A
+  // repeat has the same body, and so gets the same view.
+  _ = database.write(request, caller, (state, tx) => {
     _ = access.as_student(state, caller)
     state.programs.put(tx.user_id, Private(tx.user_id, Submission { source }))
-    http.json_of(200, view)
+    http.empty(204)
   })
+
+  view_of(source)
 }
 
 // A student with no program sits the nights out.
