@@ -146,3 +146,21 @@ test "a rival's rules, numbers, chalk and forfeits show in no replay, on any fie
 
   expect shown[0] == shown[1]
 }
+
+// What Ann is told of one decision in a match against a program that does nothing.
+fn explained(
+  source: Str,
+  seed: Int = 1,
+  turn: TurnNumber = 1,
+  robot: RobotNumber = 1,
+) -> Explanation {
+  contest = Contest { seed, programs: [parse(source), parse("")] }
+  recording = Recording { contest, number: 1, seat: :first, opponent: "bo", scored: contest.play() }
+  recording.explanation(turn, robot)
+}
+
+test "a rule that loses the turn before its `again` isn't said to go back to the top" {
+  told = explained("always set a to a + 600, again")
+  expect told.steps.map(step => step.verdict) == ["Fired, and went back to the top.", "Fired."]
+  expect told.outcome == "Lost this turn, because 1200 isn't between -999 and 999."
+}
