@@ -164,3 +164,18 @@ test "a rule that loses the turn before its `again` isn't said to go back to the
   expect told.steps.map(step => step.verdict) == ["Fired, and went back to the top.", "Fired."]
   expect told.outcome == "Lost this turn, because 1200 isn't between -999 and 999."
 }
+
+test "each step of an explanation leads where it says" (
+  seed: Int,
+  picks: List<(u8, u8)>,
+  turn: TurnNumber,
+  robot: RobotNumber,
+) {
+  source = "if dice > 4 then set d to d + 400, again\n{samples.mixed_up(picks)}"
+  steps = explained(source, seed, turn, robot).steps
+  for at, step in steps {
+    next = steps.get(at + 1)?.line
+    expect step.verdict.contains("back to the top") == (next == 1)
+    expect step.verdict.starts_with("Skipped") == (next == step.line + 1)
+  }
+}
