@@ -1,5 +1,5 @@
 // Puts the game into pictures and sentences, from one team's side.
-import ./brain { Check, Decision, Fault, max_passes }
+import ./brain { Decision, Fault, max_passes }
 import ./field { Side, Square, height, width }
 import ./game { Game, RobotTurn, basket_size, number_of, side_of }
 import ./language { Line, Program, max_number }
@@ -57,12 +57,14 @@ pub fn deciding_line(program: Program, decision: Decision) -> Line? {
   if last.verdict is :skipped(_) { none } else { program.lines[last.line] }
 }
 
-// What came of looking at one rule.
-pub fn verdict(program: Program, check: Check) -> Text {
+// What came of looking at one rule. `step` is a position in the decision's checks.
+pub fn verdict(program: Program, decision: Decision, step: Size) -> Text {
+  check = decision.checks[step]
+  went_on = step + 1 < decision.checks.size
   match (program.lines[check.line].meaning, check.verdict) {
     (:unreadable(message), _) => "Can't be read. {message}"
     (:rule(rule), :skipped(at)) => "Skipped, because \"{rule.conditions[at].text}\" was false."
-    (:rule(rule), :fired) if rule.ending is :again => "Fired, and went back to the top."
+    (:rule(_), :fired) if went_on => "Fired, and went back to the top."
     (:rule(_), :fired) => "Fired."
     (:rule(_), :faulted) => "One of its conditions couldn't be worked out."
   }

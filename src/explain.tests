@@ -21,7 +21,7 @@ expect told("always again").starts_with("Lost this turn, because it was still go
 test "each rule that was looked at has its verdict" {
   source = "if a = 1 and see rival then pick\nif a = 0 then set a to 1, again\nalways fly"
   (program, decision) = (parse(source), first_turn(source).decision)
-  expect decision.checks.map(check => verdict(program, check)) == [
+  expect List.filled_by(decision.checks.size, step => verdict(program, decision, step)) == [
     `Skipped, because "a = 1" was false.`,
     "Fired, and went back to the top.",
     `Skipped, because "see rival" was false.`,

@@ -168,9 +168,9 @@ fn Recording.explanation(self, turn: TurnNumber, robot: RobotNumber) -> Explanat
 
 fn explanation_of(program: Program, turn: RobotTurn) -> Explanation {
   RobotTurn { senses, decision, .. } = turn
-  steps = decision.checks.map(check => {
-    line = program.lines[check.line]
-    Step { line: line.number, rule: line.text, verdict: explain.verdict(program, check) }
+  steps = List.filled_by(decision.checks.size, step => {
+    line = program.lines[decision.checks[step].line]
+    Step { line: line.number, rule: line.text, verdict: explain.verdict(program, decision, step) }
   })
 
   after = if decision.outcome is :acts(plan) { plan.memory } else { senses.memory }
