@@ -78,3 +78,18 @@ test "results come in pages, newest first, and outlast the opponent's removal" w
     expect teacher.get("/nights/1").int_at("students.size") == 1
   })
 }
+
+// Text that's pasted from a web page or a word processor has these.
+test "a line that only looks blank costs a student nothing" with scenarios {
+  space = each("\u{a0}", "\u{3000}", "\u{b}", "\u{200b}", "\u{feff}")
+  pasted = "# Mine\n{space}\n{space} {space}# An indented comment\n{forager}"
+  with_server(() => {
+    (ann, _) = (enter("ann", pasted), enter("bo", forager))
+    play_night(log_in("teacher"))
+
+    result = ann.get("/results/1")
+    expect result.int_at("score.forfeited_turns") == 0 and result.text_at("result") == "drew"
+    expect result.int_at("problems.size") == 0 and ann.get("/program").int_at("problems.size") == 0
+    expect ann.get("/results/1/games/1/turns/1/robots/1").int_at("steps.0.line") == 4
+  })
+}
