@@ -42,5 +42,6 @@
 - Division rounds toward zero, and capital letters make no difference.
 - A removed student loses their account and program. Their past matches, and the programs that
   played them, are kept for their opponents' replays, where they're "a former student".
+- A line ends at LF or CR LF. It's blank if it has only spaces, even no-break or zero-width ones.
 - Replays are played again from the saved seed and programs. So a change to the language or the game
-  has to keep the old behavior for matches that were already played.
+  applies from the next night, and has to keep the old behavior for those already drawn.

@@ -5,7 +5,6 @@ import server/private_rows { Private, Reader }
 import ./contest { Contest }
 import ./history { Match }
 import ./language { Program }
-import ./parser
 import ./state { Source, State, Submission }
 
 // Leave to see one student's work.
@@ -41,7 +40,8 @@ pub fn contest_for(state: State, night: Int, row: Match) -> Contest {
   claim every seat, student in row.students {
     state.entries.row((night, student)) is some(entry)
       and entry.read(private_rows.read_as(student)) is some(submission)
-      and result.programs[seat] == parser.parse(submission.source)
+      and state.nights.row(night) is some(drawn)
+      and result.programs[seat] == drawn.program(submission.source)
   }
 
   [first, second] = row.students
@@ -54,5 +54,6 @@ pub fn contest_for(state: State, night: Int, row: Match) -> Contest {
 fn entered(state: State, night: Int, student: Str) -> Program {
   entry = state.entries.get((night, student)) else panic("whoever is paired has an entry")
   submission = entry.read(private_rows.read_as(student)) else panic("an entry is its student's")
-  parser.parse(submission.source)
+  drawn = state.nights.get(night) else panic("every match belongs to a night")
+  drawn.program(submission.source)
 }

@@ -2,8 +2,14 @@
 // indexes, so there's no second copy to drift.
 import server/store
 import ./contest { Seat, Showing }
+import ./language { Edition, Program }
+import ./parser
 
-pub data Night { started_at: Moment, bye: Text? }
+pub data Night { started_at: Moment, bye: Text?, edition: Edition = 1 }
+
+// Reads a program that was entered in this night, as it was read then.
+pub fn Night.program(self, source: Str) -> Program { parser.parse_in(@edition, source) }
+
 pub data NightIndexes { bye: store.Index<Text> }
 
 pub NightIndexes is store.Indexes<Int, Night> {

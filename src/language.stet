@@ -1,5 +1,11 @@
 // The rule language, as it is once a program has been read. README.md describes it for students.
 
+// A night is always replayed in the edition of the language that it was played in. In the first,
+// only ASCII spaces made a blank line.
+pub const latest_edition = 2
+
+pub type Edition = Int where 1 <= it <= latest_edition
+
 pub const max_number = 999
 
 pub type Number = Int where -max_number <= it <= max_number

@@ -12,6 +12,7 @@ import server/saved_state { Tx }
 import server/verbs { Verbs }
 import ./access
 import ./history { Match, MatchKey, Matches, Night, have_met }
+import ./language { latest_edition }
 import ./pairing { Entrant, Id, Pairing }
 import ./standings
 import ./state { database, State }
@@ -91,7 +92,8 @@ fn draw_night(edit state: State, night: Int, students: [Text], now: Moment) {
   }
 
   drawn = pair_by_history(state, students)
-  state.nights.insert(night, Night { started_at: now, bye: drawn.bye.map(id => students[id]) })
+  bye = drawn.bye.map(id => students[id])
+  state.nights.insert(night, Night { started_at: now, bye, edition: latest_edition })
   enter_programs(edit state, night)
   add_matches(edit state, night, students, drawn.pairs, now)
   proof if (old state).is_valid() {

@@ -63,6 +63,7 @@ test "winners meet winners on the second night, and nobody meets twice" {
     state.programs.put(name, Private(name, Submission { source }))
   }
 
+  state.nights.put(1, Night { started_at: tx.now, bye: none })
   for (place, students) in [(0, ["ann", "cy"]), (1, ["bo", "di"])] {
     for name in students {
       state.entries.put((1, name), state.programs.get(name) else panic("it's in"))
@@ -77,7 +78,6 @@ test "winners meet winners on the second night, and nobody meets twice" {
     play_match(edit state, edit tx, (1, place))
   }
 
-  state.nights.put(1, Night { started_at: tx.now, bye: none })
   expect start_night(edit state, tx.now) == 2
   for place in 0..2 { play_match(edit state, edit tx, (2, place)) }
   expect start_night(edit state, tx.now) == 3
@@ -185,4 +185,23 @@ test "a night that was cut short is finished before the next is drawn from its r
     expect winners.count(row => not names.has(second.text_at("{row}.opponent"))) == winners.size % 2
     expect teacher.get("/nights").int_at("nights.size") == 2
   })
+}
+
+test "a night from before editions keeps its reading of a program, and the next has today's" {
+  var state = State {}, tx = saved_state.fake_tx("", Moment.epoch())
+  state.nights.put(1, Night { started_at: tx.now, bye: none })
+  state.matches.put((1, 0), Match { students: ["ann", "bo"], seed: 1, progress: :due(tx.now) })
+  for name in ["ann", "bo"] {
+    program = Private(name, Submission { source: "\u{a0}\n{forager}" })
+    state.programs.put(name, program)
+    state.entries.put((1, name), program)
+  }
+
+  play_match(edit state, edit tx, (1, 0))
+  expect start_night(edit state, tx.now) == 2
+  play_match(edit state, edit tx, (2, 0))
+  for (night, forfeits) in [(1, 600), (2, 0)] {
+    expect state.matches.get((night, 0))?.progress is some(:played(showings))
+      and showings[0].forfeits == forfeits
+  }
 }

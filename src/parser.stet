@@ -1,10 +1,12 @@
 // Reads a program. Any text is one, since a line with a mistake is kept along with what's wrong.
 import ./language {
-  Comparison, Condition, Direction, Ending, Expression, Line, Meaning, Note, Number, Operator,
-  Program, Question, Rule, Slot, Thing, Value, max_number,
+  Comparison, Condition, Direction, Edition, Ending, Expression, Line, Meaning, Note, Number,
+  Operator, Program, Question, Rule, Slot, Thing, Value, latest_edition, max_number,
 }
 
-pub fn parse(source: Str) -> Program {
+pub fn parse(source: Str) -> Program { parse_in(latest_edition, source) }
+
+pub fn parse_in(edition: Edition, source: Str) -> Program {
   claim never panics
   claim terminates
 
@@ -13,7 +15,8 @@ pub fn parse(source: Str) -> Program {
   // Some editors begin a file with a byte order mark.
   for index, whole in source.trim_prefix("\u{feff}").lines() {
     text = whole.cut('#').0.trim()
-    if not text.is_empty() {
+    is_blank = if edition == 1 { text.is_empty() } else { text.is_blank() }
+    if not is_blank {
       lines.push(Line { number: index + 1, text, meaning: meaning_of(text) })
     }
   }

@@ -8,7 +8,6 @@ import ./access { Viewer }
 import ./contest { Seat, Showing, Usage }
 import ./history { Match }
 import ./language { Line, Program }
-import ./parser
 import ./programs { Problem }
 import ./state { database, State }
 
@@ -89,7 +88,7 @@ data Report is Json {
 fn report(state: State, viewer: Viewer, night: Int) -> Report {
   summary = error.found(summarize(state, viewer, night))
   source = viewer.open(error.found(state.entries.get((night, viewer.student()))))
-  program = parser.parse(source)
+  program = error.found(state.nights.get(night)).program(source)
 
   var never_ran: List<IdleRule>? = none
   if match_of(state, viewer, night) is some((row, seat)) and row.progress is :played(showings) {
