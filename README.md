@@ -144,9 +144,11 @@ say that drawing a night or playing a match never crashes, which is only tested.
 - No route or job breaks these rules, which are also checked at every change:
   - Each program is entered in a new night as it stands, and gets one match or the bye.
   - No night is drawn until every earlier match has its score.
-  - A night, its entries and its pairs never change once drawn, and nor does a score. The job that
-    plays a match keeps that by checking, on every call, that it has no score yet.
+  - A match is drawn with no score. A night, its entries and its pairs never change once drawn, and
+    nor does a score. The job that plays a match keeps that by checking, on every call, that it has
+    no score yet.
   - Students enroll themselves, and only the teacher removes them.
+  - Only someone in the class has a program, so a removed student is entered in no more nights.
   - Only its student changes a program, unless the teacher removes them from the class.
 - Every match belongs to a night and has both its programs, in any data that this server wrote.
 

@@ -10,10 +10,14 @@ import ./state { Source, State, Submission }
 // Leave to see one student's work.
 pub check Viewer { reader: Reader }
 
+pub fn require_student(state: State, id: Str) {
+  if not state.students.has(id) { fail error.forbidden("only a student can do this") }
+}
+
 pub fn as_student(state: State, caller: SignedIn<Text>) -> Viewer {
   claim if succeeds { result.reader.owner == caller.id }
 
-  if not state.students.has(caller.id) { fail error.forbidden("only a student can do this") }
+  require_student(state, caller.id)
   Viewer { reader: private_rows.read_as(caller.id) }
 }
 

@@ -152,6 +152,7 @@ fn add_matches(edit state: State, night: Int, students: [Text], pairs: [(Id, Id)
     state.matches.row((night, place)) is some(row)
       and students.get(pair.0) == row.students[0]
       and students.get(pair.1) == row.students[1]
+      and row.progress is :due(_)
   }
 
   claim every key: MatchKey {

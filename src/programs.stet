@@ -41,7 +41,7 @@ fn submit(caller: SignedIn<Text>, request: Request, body: http.Body) -> ProgramV
   // The write's own response is kept for a day under each idempotency key, so it's left empty. A
   // repeat has the same body, and so gets the same view.
   _ = database.write(request, caller, (state, tx) => {
-    _ = access.as_student(state, caller)
+    access.require_student(state, tx.user_id)
     state.programs.put(tx.user_id, Private(tx.user_id, Submission { source }))
     http.empty(204)
   })

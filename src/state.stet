@@ -55,10 +55,23 @@ pub State is saved_state.Stored {
       tx.keeps_rule("only its student changes a program, until they're removed", is_own_program)
     proved require kept_is_own_program
 
+    // A night enters every program, so one that outlived its student would go on playing.
+    is_enrolled = programs.all_changes(
+      before.programs,
+      (id, _, now) => now is none or students.has(id),
+    )
+      and students.all_changes(
+        before.students,
+        (id, _, now) => now is not none or not programs.has(id),
+      )
+
+    kept_is_enrolled = tx.keeps_rule("only someone in the class has a program", is_enrolled)
+    proved require kept_is_enrolled
+
     is_history_kept = nights.all_old_rows(before.nights, _ => false)
       and entries.all_old_rows(before.entries, _ => false)
       and matches.all_changes(before.matches, (key, was, now) => match was {
-        none => not before.nights.has(key.0)
+        none => not before.nights.has(key.0) and now?.progress is some(:due(_))
         some(row) => is_first_scoring(row, now)
       })
 

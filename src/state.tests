@@ -28,6 +28,11 @@ fn is_allowed_after(second_match: Match, user_id: Str, make_edit: fn(edit State)
 
 fn enroll(edit state: State, name: Str) { state.students.put(name, Student { name }) }
 
+fn remove(edit state: State, name: Str) {
+  state.students.remove(name)
+  state.programs.remove(name)
+}
+
 fn program_of(owner: Str, source: Source = "always wait") -> Private<Submission> {
   Private(owner, Submission { source })
 }
@@ -35,8 +40,8 @@ fn program_of(owner: Str, source: Source = "always wait") -> Private<Submission>
 test "students enroll themselves, and only the teacher removes them" {
   expect is_allowed("cy", state => enroll(edit state, "cy"))
   expect not is_allowed("bo", state => enroll(edit state, "cy"))
-  expect is_allowed("teacher", state => state.students.remove("ann"))
-  expect not is_allowed("bo", state => state.students.remove("ann"))
+  expect is_allowed("teacher", state => remove(edit state, "ann"))
+  expect not is_allowed("bo", state => remove(edit state, "ann"))
 }
 
 test "a class has at most 100 students" {
@@ -58,6 +63,11 @@ test "only its student changes a program, until they're removed" {
   other = each("bo", "teacher", "")
   expect not is_allowed(other, state => state.programs.put("ann", program_of("ann", "")))
   expect not is_allowed(other, state => state.programs.remove("ann"))
+}
+
+test "only someone in the class has a program" {
+  expect not is_allowed("teacher", state => state.students.remove("ann"))
+  expect not is_allowed("cy", state => state.programs.put("cy", program_of("cy")))
 }
 
 const unplayed = Match { students: ["ann", "bo"], seed: 1, progress: :due(Moment.epoch()) }
@@ -94,6 +104,7 @@ test "a night is drawn once, and a match is scored once" {
   expect is_allowed("", state => state.matches.put((2, 0), played))
   expect not is_allowed("", state => state.matches.put((2, 0), Match { ..played, seed: 2 }))
   expect not is_allowed("", state => state.matches.put((1, 0), unplayed))
+  expect not is_allowed_between_nights(state => draw(edit state, 3, played))
   expect not is_allowed("", state => state.matches.remove((2, 0)))
   expect not is_allowed("", state => state.entries.put((1, "ann"), program_of("ann", "")))
   expect not is_allowed("", state => state.nights.put(1, Night {
