@@ -117,7 +117,8 @@ toward something that it can't see, or has no action after 20 passes through its
 
 ### Proved, for every program and field
 - Reading a program and playing a turn never crash or run forever. A robot makes at most 20 checks
-  for each line of its program, and a game stops after 100 turns.
+  for each line of its program, and a game stops after 100 turns. A match ends too, and could crash
+  only in making its field or in counting its rules and forfeits, which are only tested.
 - A robot loses its turn for just the mistakes listed above. Otherwise it makes the notes and takes
   the ending of the first rule that fits ([src/rulebook.stet](src/rulebook.stet)). This starts from
   the program as it was read, and from what the robot senses. Of `move toward` and `move randomly`,
@@ -130,14 +131,15 @@ toward something that it can't see, or has no action after 20 passes through its
   under it stay as they were. The others fare just as if it had waited.
 - The score that's saved for a student is what the program that they entered that night delivered,
   from the west in one game and from the east in the other, on one field. Who was drawn first makes
-  no difference to either total, and the larger total wins.
+  no difference to either total, and the win is filed under whoever has the larger. Adding up the
+  standings, and the result that a reply shows, are only tested.
 - If two rivals' robots choose the same actions in a turn, then your robots' turns and your picture
   of the field are the same against both, whatever the rivals' rules, numbers, chalk and forfeits.
   This stops short of the replies that are built from those.
 
 ### Proved of the saved data
 These take the store's tables and indexes on trust. They're about what a change saves, and don't
-say that drawing a night or playing a match never crashes, which is only tested.
+say that drawing a night or saving a score never crashes, which is only tested.
 - A night has no rematch if the students with a program could be paired with none, given all the
   saved matches. **This supposes that the graph library's matching pairs everyone whenever that's
   possible.** The library doesn't prove that, so it's tested here on graphs of up to 100.

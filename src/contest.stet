@@ -85,6 +85,10 @@ fn Showing.count(edit self, decision: Decision) {
 
 // The result is by Seat.
 pub fn Contest.play(self) -> [Showing; 2] {
+  // A match that couldn't finish would hold up every later night.
+  claim never panics except [field.grow, Showing.count]
+  claim terminates
+
   claim @is_scored_by(result)
 
   var showings = [blank_showing(@programs[0]), blank_showing(@programs[1])]

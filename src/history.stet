@@ -62,6 +62,15 @@ pub MatchIndexes is store.Indexes<MatchKey, Match> {
           or pair == (row.students[1], row.students[0]))
     }
 
+    // The standings count each student's own result, and nothing until there's a score.
+    claim every counted: (Text, Text) {
+      @results.has(counted)
+        == ((old @results).has(counted)
+          or (row.progress is :played([first, second])
+            and (counted == (row.students[0], contest.result_for(first, second).name)
+              or counted == (row.students[1], contest.result_for(second, first).name))))
+    }
+
     if row.progress is :due(time) { @due.add(time) }
 
     // A proof about `all_by` can't see through a loop here.
