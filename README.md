@@ -104,7 +104,8 @@ After `then` or `always` come any notes, each followed by a comma, and then one 
 | Ending | |
 |-|-|
 | `move north`, `east`, `south` or `west` | Tries one step |
-| `move toward THING` | Steps toward the nearest in sight, or aside if the way is blocked. `home` needn't be in sight |
+| `move toward THING` | Steps toward the nearest other square that has it. If the way is blocked, it steps to any free square, even backward, but waits if that nearest square is next to it |
+| `move toward home` | Steps west, or north or south if that's blocked, and waits once it's there. Home needn't be in sight |
 | `move randomly` | Steps to a free square |
 | `pick`, `drop`, `wait` | Picks a berry, delivers all that it carries, or does nothing |
 | `again` | Reads from the top again in the same turn |

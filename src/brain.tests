@@ -105,6 +105,8 @@ test "a robot moves toward the nearest, and goes round what's in the way" {
     == [:step(:north), :step(:east)]
   expect choices("move toward berry", "..... ..#*. ..@.. ..... .....") == [:step(:east)]
   expect choices("move toward berry", "..... ..F.. .R@#* ..... .....") == [:step(:south)]
+  expect choices("move toward berry", "..... ..... ..@#* ..... .....")
+    == [:step(:north), :step(:south), :step(:west)]
   expect choices("move toward rival", "..... ..R.. ..@.. ..... .....") == [:wait]
 }
 
