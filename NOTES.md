@@ -8,7 +8,21 @@
   possible.
 - **Who is in the class?** One server is one class. Students join with a code that the teacher
   hands out. A forgotten password has no cure yet, other than being removed and joining again with
-  a new record.
+  a new record. Anyone with the code can take several seats, or join again after being removed,
+  until the server is restarted with a new one. The alternative is an invitation for each student.
+- **Should a late joiner catch up on byes?** The bye goes to whoever has had fewest, so once they've
+  met everyone, they take it night after night until they're level. In a class of three, one who
+  came after 15 nights played twice and then had seven byes running. The alternative is to give it
+  to whoever has gone longest without one.
+- **What's a "similar record"?** Taken to be total points, so a late joiner who has won all three of
+  their matches ranks with someone who has won three of twenty. The alternative is points a night.
+- **When does a course end?** Nothing is ever deleted, and a full class with the longest programs
+  adds about 1 MB of memory a night. The alternative is to drop old nights' replays.
+- **Should a decision show what's under a robot?** A picture has one symbol a square, so a robot
+  hides a berry or home, and `here is berry` can fire with no berry shown. The alternative is a
+  picture of the berries, like the one of the chalk.
+- **Does it matter that a replay's speed hints at the rival's program?** It takes about 4 ms against
+  the lightest and 70 ms against the heaviest. The alternative is to store each game's moves.
 
 ## Rules that must always hold
 1. No two robots ever end a turn on the same square, and no robot gains by being first in a list.
@@ -37,6 +51,8 @@
   played.
 - A rule has run if its conditions held in either game of that night, even if its actions then lost
   the turn. A student with the bye has no list of rules that never ran.
+- A rule that never ran is `unreadable`, `never_reached` or `never_true`. The last includes one
+  whose conditions always went wrong, as by dividing by zero.
 - Picking where there's no berry, or dropping away from home, wastes the turn but isn't a fault, so
   the rule's notes are kept.
 - Division rounds toward zero, and capital letters make no difference.
