@@ -187,8 +187,14 @@ fn entrant(state: State, student: Str, everyone: [Text]) -> Entrant {
     points: record.points(),
     byes: record.byes,
     is_new: record.matches() == 0,
-    meetings: everyone.map(other => state.matches.count_by(it => it.meetings, (student, other))),
+    meetings: everyone.map(other => times_met(state.matches, student, other)),
   }
+}
+
+fn times_met(matches: Matches, one: Str, other: Str) -> Size {
+  claim (result > 0) == have_met(matches, one, other)
+
+  matches.count_by(it => it.meetings, (one, other))
 }
 
 fn play_match(edit state: State, edit _tx: Tx, key: MatchKey) {
