@@ -96,10 +96,7 @@ fn draw_night(edit state: State, night: Int, students: [Text], now: Moment) {
   state.nights.insert(night, Night { started_at: now, bye, edition: latest_edition })
   enter_programs(edit state, night)
   add_matches(edit state, night, students, drawn.pairs, now)
-  proof if (old state).is_valid() {
-    prove has_pairs(state.matches, night, students, drawn.pairs)
-    seats_add_up(state.matches, night, students, drawn)
-  }
+  proof if (old state).is_valid() { seats_add_up(state.matches, night, students, drawn) }
 }
 
 spec fn can_avoid_rematches(matches: Matches, students: [Text]) -> Bool {

@@ -233,8 +233,6 @@ fn first_affordable(place_count: Size, choices: [Link], others: [Link]) -> Link 
 
   var too_few = 0, enough = choices.size
   while too_few + 1 < enough {
-    invariant 0 <= too_few <= enough <= choices.size
-
     // The first `enough` choices let everyone be paired, and the first `too_few` don't.
     invariant if is_possible {
       too_few < enough
