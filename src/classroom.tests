@@ -29,9 +29,15 @@ pub fn log_in(name: Str) -> TestClient {
 
 pub fn enter(name: Str, source: Str) -> TestClient {
   student = enroll(name)
-  expect student.put("/program", source, :text).status() == 200
+  submit(student, source)
   student
 }
+
+pub fn submit(student: TestClient, source: Str) {
+  expect student.put("/program", source, :text).status() == 200
+}
+
+pub fn withdraw(student: TestClient) { expect student.delete("/program").status() == 204 }
 
 // Has the teacher start a night, and waits for its matches.
 pub fn play_night(teacher: TestClient) {

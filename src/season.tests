@@ -2,7 +2,7 @@
 // happened, which is kept from the teacher's reports alone.
 import random
 import server/scenarios { TestClient, day, kill, start, wait }
-import ./classroom { ask_to_join, enter, log_in, play_night, with_server }
+import ./classroom { ask_to_join, enter, log_in, play_night, submit, with_server, withdraw }
 import ./samples { forager, wanderer }
 import ./tutte
 
@@ -160,5 +160,54 @@ test "a newcomer is spared the bye, though they're last and it would cause no re
     eve = enter("eve", "")
     play_night(teacher)
     expect eve.get("/results/2").text_at("result") == "drew"
+  })
+}
+
+const idler = "always wait"
+
+// Plays that many nights with an odd number of entrants, and returns who had each bye.
+fn next_byes(teacher: TestClient, count: Size) -> List<Text> {
+  List.filled_by(count, _ => {
+    play_night(teacher)
+    night = teacher.get("/nights").int_at("nights.0.night")
+    report = teacher.get("/nights/{night}")
+    rows = List.filled_by(report.int_at("students.size"), row => "students.{row}")
+    bye = rows.first_where(row => report.text_at("{row}.result") == "bye") else panic("no bye")
+    report.text_at("{bye}.name")
+  })
+}
+
+test "a late joiner has the bye no more often than the others" with scenarios {
+  set_time_limit(2m)
+  is_restarted = each(false, true)
+  with_server(() => {
+    teacher = log_in("teacher")
+    (_, _, cy) = (enter("ann", idler), enter("bo", idler), enter("cy", idler))
+    var byes = next_byes(teacher, 15)
+    withdraw(cy)
+    _ = enter("di", idler)
+    byes += next_byes(teacher, 4)
+    if is_restarted {
+      kill()
+      start([])
+    }
+
+    byes += next_byes(teacher, 8)
+    nights = List.filled_by(27, at => at + 1)
+    expect nights.filter(night => byes[night - 1] == "di") == [18, 21, 24, 27]
+  })
+}
+
+test "nights sat out neither bring a student's bye nearer nor put it off" with scenarios {
+  with_server(() => {
+    teacher = log_in("teacher")
+    for name in ["ann", "bo", "cy"] { _ = enter(name, idler) }
+    [x, y, z] = next_byes(teacher, 3) else panic("three nights have three byes")
+
+    absentee = log_in(x)
+    withdraw(absentee)
+    for _ in 0..3 { play_night(teacher) }
+    submit(absentee, idler)
+    expect next_byes(teacher, 3) == [y, z, x]
   })
 }
