@@ -12,11 +12,13 @@ data Pupil {
   client: TestClient,
   has_program: Bool = false,
   points: Int = 0,
-  byes: Int = 0,
+  results: List<Text> = [],    // one for each night that they were entered in
   opponents: List<Text> = [],  // by id, since a name can be taken again
 }
 
 fn Pupil.is_stranger_to(self, other: Pupil) -> Bool { not @opponents.has(other.id) }
+
+fn Pupil.matches_since_bye(self) -> Int { @results.reversed().find("bye") else @results.size }
 
 fn Pupil.submit(edit self, source: Str) {
   expect @client.put("/program", source, :text).status() == 200
@@ -48,10 +50,15 @@ fn expect_fair_bye(entered: [Pupil], resting: Pupil) {
   fewest = fewest_rematches(entered)
   could_rest = entered.filter(pupil => fewest_rematches(others(entered, pupil)) == fewest)
   expect could_rest.all(pupil => turn_for_bye(resting) <= turn_for_bye(pupil))
+
+  // Whatever the order, nobody sits out twice running so that someone else can play twice running.
+  if resting.results.last() == "bye" {
+    expect could_rest.all(pupil => pupil.results.is_empty() or pupil.results.last() == "bye")
+  }
 }
 
 fn turn_for_bye(pupil: Pupil) -> (Bool, Int, Int) {
-  (pupil.opponents.is_empty(), pupil.byes, pupil.points)
+  (pupil.opponents.is_empty(), -pupil.matches_since_bye(), pupil.points)
 }
 
 // Whether a leader has the best opponent that lets the rest be paired with no rematch.
@@ -87,9 +94,9 @@ fn review(edit class: List<Pupil>, report: scenarios.Reply) {
     expect report.text_at("students.{row}.id") == entrant.id
     edit pupil = class.first_where(each => each.id == entrant.id) else panic("they're in the class")
     result = report.text_at("students.{row}.result")
+    pupil.results.push(result)
     if result == "bye" {
       expect_fair_bye(entered, entrant)
-      pupil.byes += 1
       pupil.points += 1
       continue
     }
