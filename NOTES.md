@@ -16,6 +16,8 @@ None.
    told never ran fired in neither game.
 7. No other student can read or change my program.
 8. I'm paired by my whole record: no night is drawn until every earlier match has its score.
+9. I don't get the bye while another entrant has played more matches since their own, unless theirs
+   would add a rematch.
 
 ## Other rules that a user would notice
 - One server is one class of at most 100 students, with one shared code. Removing a spare seat is
@@ -33,8 +35,9 @@ None.
   standings go by total points.
 - Avoiding a rematch comes before similar records, and before sharing out byes. If every pairing has
   a rematch, the night is played with the fewest, and those who have met least are paired first.
-- The bye goes to the lowest ranked of those who've had fewest, and last to someone who has never
-  played.
+- The bye goes to the entrant who has played the most matches since their last bye, or in all if
+  they've had none. Nights sat out add nothing and reset nothing. Among equals it goes to the lowest
+  ranked, and someone who has never played a match comes last.
 - A rule has run if its conditions held in either game of that night, even if its actions then lost
   the turn. A student with the bye has no list of rules that never ran.
 - A rule that never ran is `unreadable`, `never_reached` or `never_true`. The last includes one

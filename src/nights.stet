@@ -182,10 +182,16 @@ fn entrant(state: State, student: Str, everyone: [Text]) -> Entrant {
   record = standings.record_of(state, student)
   Entrant {
     points: record.points(),
-    byes: record.byes,
+    matches_since_bye: matches_since_bye(state, student),
     is_new: record.matches() == 0,
     meetings: everyone.map(other => times_met(state.matches, student, other)),
   }
+}
+
+// This is all of their matches if they've never had a bye, since nights count from 1.
+fn matches_since_bye(state: State, student: Str) -> Size {
+  last_bye = state.nights.all_with_key(it => it.bye, student).keys().last() else 0
+  state.matches.all_by(it => it.seats).under(student).after((student, last_bye)).count()
 }
 
 fn times_met(matches: Matches, one: Str, other: Str) -> Size {

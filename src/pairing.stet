@@ -10,7 +10,12 @@ import graph
 // A position in the list of entrants.
 pub type Id = Size
 
-pub data Entrant { points: Int, byes: Int, is_new: Bool, meetings: List<Size> }  // by Id
+pub data Entrant {
+  points: Int,
+  matches_since_bye: Size,
+  is_new: Bool,
+  meetings: List<Size>,  // by Id
+}
 
 pub data Pairing { pairs: List<(Id, Id)>, bye: Id? }
 
@@ -115,8 +120,8 @@ pub fn pair(entrants: [Entrant]) -> Pairing {
 // The functions below work with places in `waiting`, which is in order of rank.
 type Link = (Int, Int)
 
-// The bye goes to the lowest ranked of those who've had fewest, and last to a newcomer, but never
-// to someone whose absence would add a rematch.
+// The bye goes to the lowest ranked of those who've played most since their last, and last to a
+// newcomer, but never to someone whose absence would add a rematch.
 fn choose_bye(entrants: [Entrant], waiting: [Id]) -> Size {
   claim result < waiting.size
   claim if is_in_reach(entrants, waiting) and waiting.size % 2 == 1 {
@@ -125,7 +130,7 @@ fn choose_bye(entrants: [Entrant], waiting: [Id]) -> Size {
 
   nobody = waiting.size
   in_turn = List.filled_by(waiting.size, place => (nobody, place)).sorted_by(((_, place)) => {
-    (entrants[waiting[place]].is_new, entrants[waiting[place]].byes, -place)
+    (entrants[waiting[place]].is_new, -entrants[waiting[place]].matches_since_bye, -place)
   })
 
   strangers = links(entrants, waiting, times_met: 0)

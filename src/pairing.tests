@@ -3,7 +3,12 @@ import ./tutte
 
 fn class_of(points: [Int], met: [(Id, Id)] = []) -> List<Entrant> {
   var class = points.map(total => {
-    Entrant { points: total, byes: 0, is_new: false, meetings: List.filled(points.size, 0) }
+    Entrant {
+      points: total,
+      matches_since_bye: 0,
+      is_new: false,
+      meetings: List.filled(points.size, 0),
+    }
   })
 
   record_meetings(edit class, met)
@@ -26,18 +31,20 @@ test "the leaders are split up if that spares the last two a rematch" {
   expect pair(class_of([9, 8, 1, 0], met: [(2, 3)])).pairs == [(0, 2), (1, 3)]
 }
 
-test "the bye goes to the lowest ranked who has had fewest, and last to a newcomer" {
+test "the bye goes to the lowest ranked who has played most since one, and last to a newcomer" {
   var class = class_of([4, 2, 0])
   expect pair(class).bye == 2
-  class[2].byes = 1
+  class[2].is_new = true
   expect pair(class).bye == 1
-  class[1].is_new = true
+  class[0].matches_since_bye = 1
   expect pair(class).bye == 0
+  class[1].matches_since_bye = 1
+  expect pair(class).bye == 1
 }
 
 test "a student takes a second bye if that's the only way to avoid a rematch" {
   var class = class_of([4, 2, 0], met: [(0, 1), (0, 2)])
-  class[0].byes = 1
+  for id in [1, 2] { class[id].matches_since_bye = 1 }
   expect pair(class) == Pairing { pairs: [(1, 2)], bye: 0 }
 }
 
@@ -93,7 +100,7 @@ test "larger classes get the fewest rematches too" (seed: Int) {
   var class = class_of(List.filled_by(rng.between(7, 10), _ => rng.below(6)))
   crowding = rng.float()
   for one in 0..class.size {
-    class[one].byes = rng.below(3)
+    class[one].matches_since_bye = rng.below(3)
     class[one].is_new = rng.chance(0.2)
     for other in 0..one {
       for _ in 0..2 {
@@ -116,7 +123,7 @@ test "classes of up to 100 get the fewest rematches" (seed: Int) {
   var class = class_of(List.filled_by(rng.between(11, 100), _ => rng.below(40)))
   strangers_each = 1.0 + 6.0 * rng.float()
   for one in 0..class.size {
-    class[one].byes = rng.below(3)
+    class[one].matches_since_bye = rng.below(3)
     for other in 0..one {
       if not rng.chance(strangers_each / F64(class.size)) {
         record_meetings(edit class, List.filled(rng.between(1, 2), (one, other)))

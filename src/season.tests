@@ -2,7 +2,7 @@
 // happened, which is kept from the teacher's reports alone.
 import random
 import server/scenarios { TestClient, day, kill, start, wait }
-import ./classroom { ask_to_join, enter, log_in, play_night, submit, with_server, withdraw }
+import ./classroom { ask_to_join, enroll, enter, log_in, play_night, submit, with_server, withdraw }
 import ./samples { forager, wanderer }
 import ./tutte
 
@@ -216,5 +216,26 @@ test "nights sat out neither bring a student's bye nearer nor put it off" with s
     for _ in 0..3 { play_night(teacher) }
     submit(absentee, idler)
     expect next_byes(teacher, 3) == [y, z, x]
+  })
+}
+
+// Plays nights in which only these two have programs. The second's is the idler.
+fn arrange(teacher: TestClient, first: TestClient, source: Str, second: TestClient, nights: Size) {
+  submit(first, source)
+  submit(second, idler)
+  for _ in 0..nights { play_night(teacher) }
+  for student in [first, second] { withdraw(student) }
+}
+
+test "whoever has played most is passed over if their bye would make a rematch" with scenarios {
+  with_server(() => {
+    teacher = log_in("teacher")
+    (ann, bo, cy, zed) = (enroll("ann"), enroll("bo"), enroll("cy"), enroll("zed"))
+    arrange(teacher, ann, idler, zed, nights: 3)
+    arrange(teacher, bo, forager, cy, nights: 1)
+
+    for student in [ann, bo, cy] { submit(student, idler) }
+    expect next_byes(teacher, 1) == ["cy"]
+    expect ann.get("/results/5").text_at("opponent") == "bo"
   })
 }
