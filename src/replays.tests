@@ -147,16 +147,20 @@ test "a rival's rules, numbers, chalk and forfeits show in no replay, on any fie
   expect shown[0] == shown[1]
 }
 
-// What Ann is told of one decision in a match against a program that does nothing.
+// Ann's first game in a match against a program that does nothing.
+fn recorded(source: Str, seed: Int = 1) -> Recording {
+  contest = Contest { seed, programs: [parse(source), parse("")] }
+  Recording { contest, number: 1, seat: :first, opponent: "bo", scored: contest.play() }
+}
+
+// What she's told of one decision in it.
 fn explained(
   source: Str,
   seed: Int = 1,
   turn: TurnNumber = 1,
   robot: RobotNumber = 1,
 ) -> Explanation {
-  contest = Contest { seed, programs: [parse(source), parse("")] }
-  recording = Recording { contest, number: 1, seat: :first, opponent: "bo", scored: contest.play() }
-  recording.explanation(turn, robot)
+  recorded(source, seed).explanation(turn, robot)
 }
 
 test "a rule that loses the turn before its `again` isn't said to go back to the top" {
@@ -178,4 +182,37 @@ test "each step of an explanation leads where it says" (
     expect step.verdict.contains("back to the top") == (next == 1)
     expect step.verdict.starts_with("Skipped") == (next == step.line + 1)
   }
+}
+
+test "a replay shows the start of a long rule, and the other replies show it whole" with scenarios {
+  (source, start_of_it) = ("\u{1}".repeat(8_000), "\u{1}".repeat(200) + "…")
+  with_server(() => {
+    (ann, _, teacher) = (enter("ann", source), enter("bo", "always wait"), log_in("teacher"))
+    play_night(teacher)
+
+    id = teacher.get("/students").text_at("students.0.id")
+    for (reader, root) in [(ann, ""), (teacher, "/students/{id}")] {
+      for number in 1..=2 {
+        path = "{root}/results/1/games/{number}"
+        body = reader.get(path).body
+        expect body.size < 500_000
+        expect moves_in(json.decode<Replay>(body)).count(move => move.rule == start_of_it) == 300
+        expect reader.get("{path}/turns/1/robots/1").text_at("steps.0.rule") == source
+      }
+    }
+
+    for part in ["source", "problems.0.text"] { expect ann.get("/program").text_at(part) == source }
+    for part in ["source", "problems.0.text", "never_ran.0.text"] {
+      expect ann.get("/results/1").text_at(part) == source
+      expect teacher.get("/nights/1").text_at("students.0.{part}") == source
+    }
+  })
+}
+
+fn moves_in(replay: Replay) -> List<Move> { replay.turns.flat_map(frame => frame.robots) }
+
+test "a rule is cut after 200 characters, and not bytes" {
+  longest = "é".repeat(200)
+  expect recorded(longest).replay().turns[0].robots[0].rule == longest
+  expect recorded("{longest}é").replay().turns[0].robots[0].rule == "{longest}…"
 }
