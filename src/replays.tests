@@ -216,3 +216,37 @@ test "a rule is cut after 200 characters, and not bytes" {
   expect recorded(longest).replay().turns[0].robots[0].rule == longest
   expect recorded("{longest}é").replay().turns[0].robots[0].rule == "{longest}…"
 }
+
+type Padding = Int where 1 <= it <= 400
+
+// The robots fire as many rules as a turn allows, and end on a long one or on whatever was pasted.
+fn long_winded(padding: Padding, pasted: Str) -> Text {
+  rules = """
+    if a < 19 then set a to a + 1, again
+    if dice > 2{"\u{c}".repeat(padding)}then set a to 0, move east
+    {pasted.replace("\n", " ").repeat(8_000 / (pasted.size + 1))}
+    """
+  rules.first_bytes(8_000)
+}
+
+test "any program's replay is small, and quotes the first 200 characters of each rule" (
+  padding: Padding,
+  pasted: Text,
+) {
+  recording = recorded(long_winded(padding, pasted))
+  replay = recording.replay()
+  expect json.encode(replay).size < 500_000
+
+  for line in recording.program().lines {
+    var quoted = ""
+    for character in line.text.char_list().first_items(200) { quoted.push_char(character) }
+    if quoted != line.text { quoted.add("…") }
+    expect moves_in(replay).all(move => move.line != line.number or move.rule == quoted)
+  }
+
+  // The whole rule plays, even if its ending isn't shown.
+  unpadded = recorded(long_winded(1, pasted)).replay()
+  expect moves_in(replay).map(move => (move.line, move.outcome))
+    == moves_in(unpadded).map(move => (move.line, move.outcome))
+  expect moves_in(replay).any(move => move.line == 2 and move.outcome == "Moved east.")
+}
