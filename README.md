@@ -49,6 +49,9 @@ This joins two students, gives each [a program](examples/forager.txt), and plays
 
 `GET /results` and `GET /nights` come in pages: pass a reply's `next` as `?from=`.
 
+A game's replay shows a `rule` of more than 200 characters (code points) as its first 200 and "…".
+The whole rule plays, and every other reply shows it whole.
+
 ## The game
 
     : . . . . . . . . . . . * * .      1 2 3  your robots

@@ -136,9 +136,17 @@ fn move_of(program: Program, turn: RobotTurn) -> Move {
     robot: turn.senses.robot,
     fired: fired.map(check => program.lines[check.line].number),
     line: last?.number,
-    rule: last?.text,
+    rule: last.map(line => excerpt(line.text)),
     outcome: explain.outcome(turn),
   }
+}
+
+const max_excerpt_chars = 200
+
+// A replay quotes a rule for every move of the game, so a long one is cut.
+fn excerpt(rule: Str) -> Text {
+  if rule.char_count() <= max_excerpt_chars { return rule }
+  "{rule.first_chars(max_excerpt_chars)}…"
 }
 
 data Remembered { a: Int, b: Int, c: Int, d: Int }
