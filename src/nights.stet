@@ -182,6 +182,7 @@ fn entrant(state: State, student: Str, everyone: [Text]) -> Entrant {
   record = standings.record_of(state, student)
   Entrant {
     points: record.points(),
+    nights: record.matches() + record.byes,
     matches_since_bye: matches_since_bye(state, student),
     is_new: record.matches() == 0,
     meetings: everyone.map(other => times_met(state.matches, student, other)),

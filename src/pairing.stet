@@ -12,9 +12,17 @@ pub type Id = Size
 
 pub data Entrant {
   points: Int,
+  nights: Int,  // their matches and byes
   matches_since_bye: Size,
   is_new: Bool,
   meetings: List<Size>,  // by Id
+}
+
+// Whether they have more points a night. Multiplying out compares the two fractions exactly.
+// Someone with no night yet has no points either, and counts as 0/1, since 0/0 would tie with
+// everyone.
+fn Entrant.outranks(self, other: Entrant) -> Bool {
+  @points * max(other.nights, 1) > other.points * max(@nights, 1)
 }
 
 pub data Pairing { pairs: List<(Id, Id)>, bye: Id? }
@@ -64,7 +72,7 @@ pub spec fn matching_is_exact() -> Bool {
   }
 }
 
-// Students with equal points keep the order that they're given in.
+// Students with equal points a night keep the order that they're given in.
 pub fn pair(entrants: [Entrant]) -> Pairing {
   require entrants.all(entrant => entrant.meetings.size == entrants.size)
 
@@ -83,7 +91,7 @@ pub fn pair(entrants: [Entrant]) -> Pairing {
   }
 
   var waiting: List<Id> = List.filled_by(entrants.size, id => id)
-  waiting.sort_by(id => -entrants[id].points)
+  waiting.sort_with((one, other) => entrants[one].outranks(entrants[other]))
   spec can_avoid = is_in_reach(entrants, waiting)
   prove every id in waiting { id < entrants.size }
   prove every id in 0..entrants.size { waiting.count(other => other == id) == 1 }

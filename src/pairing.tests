@@ -5,6 +5,7 @@ fn class_of(points: [Int], met: [(Id, Id)] = []) -> List<Entrant> {
   var class = points.map(total => {
     Entrant {
       points: total,
+      nights: 50,
       matches_since_bye: 0,
       is_new: false,
       meetings: List.filled(points.size, 0),
@@ -26,6 +27,26 @@ expect pair([]) == Pairing { pairs: [], bye: none }
 expect pair(class_of([0])) == Pairing { pairs: [], bye: 0 }
 expect pair(class_of([0, 9, 1, 8])).pairs == [(1, 3), (2, 0)]
 expect pair(class_of([9, 8, 1, 0], met: [(0, 1)])).pairs == [(0, 2), (1, 3)]
+
+// Each record is a student's points and nights.
+fn class_with(records: [(Int, Int)]) -> List<Entrant> {
+  var class = class_of(records.map(record => record.0))
+  for id, (_, nights) in records { class[id].nights = nights }
+  class
+}
+
+test "points a night are compared with no rounding" {
+  class = class_with([(9_998, 9_999), (10_001, 10_000), (9_999, 10_000), (1, 1), (10_000, 9_999)])
+  expect pair(class) == Pairing { pairs: [(4, 1), (3, 2)], bye: 0 }
+}
+
+test "equal points a night are a tie, whoever has more in all" {
+  expect pair(class_with([(1, 3), (3, 9), (2, 6), (4, 12)])).pairs == [(0, 1), (2, 3)]
+}
+
+test "no night yet is level with no points, and below any" {
+  expect pair(class_with([(0, 5), (0, 0), (0, 3), (1, 9)])).pairs == [(3, 0), (1, 2)]
+}
 
 test "the leaders are split up if that spares the last two a rematch" {
   expect pair(class_of([9, 8, 1, 0], met: [(2, 3)])).pairs == [(0, 2), (1, 3)]

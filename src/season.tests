@@ -20,6 +20,13 @@ fn Pupil.is_stranger_to(self, other: Pupil) -> Bool { not @opponents.has(other.i
 
 fn Pupil.matches_since_bye(self) -> Int { @results.reversed().find("bye") else @results.size }
 
+// Every count of nights up to a season's 18 divides this, so that nothing is rounded.
+const parts_of_a_point = 12_252_240
+
+fn Pupil.points_a_night(self) -> Int {
+  if @results.is_empty() { 0 } else { @points * parts_of_a_point / @results.size }
+}
+
 fn Pupil.submit(edit self, source: Str) {
   expect @client.put("/program", source, :text).status() == 200
   @has_program = true
@@ -58,17 +65,18 @@ fn expect_fair_bye(entered: [Pupil], resting: Pupil) {
 }
 
 fn turn_for_bye(pupil: Pupil) -> (Bool, Int, Int) {
-  (pupil.opponents.is_empty(), -pupil.matches_since_bye(), pupil.points)
+  (pupil.opponents.is_empty(), -pupil.matches_since_bye(), pupil.points_a_night())
 }
 
 // Whether a leader has the best opponent that lets the rest be paired with no rematch.
 fn is_best_for_leader(waiting: [Pupil], leader: Pupil, opponent: Pupil) -> Bool {
   rivals = others(waiting, leader)
-  rivals.all(rival => rival.points <= leader.points) and not rivals.any(rival => {
-    rival.points > opponent.points
-      and leader.is_stranger_to(rival)
-      and fewest_rematches(others(rivals, rival)) == 0
-  })
+  rivals.all(rival => rival.points_a_night() <= leader.points_a_night())
+    and not rivals.any(rival => {
+      rival.points_a_night() > opponent.points_a_night()
+        and leader.is_stranger_to(rival)
+        and fewest_rematches(others(rivals, rival)) == 0
+    })
 }
 
 // `seats` has each pair both ways round.
@@ -237,5 +245,31 @@ test "whoever has played most is passed over if their bye would make a rematch" 
     for student in [ann, bo, cy] { submit(student, idler) }
     expect next_byes(teacher, 1) == ["cy"]
     expect ann.get("/results/5").text_at("opponent") == "bo"
+  })
+}
+
+test "students are paired by points a night, though the standings go by points in all"
+    with scenarios {
+  set_time_limit(2m)
+  with_server(() => {
+    (teacher, zed) = (log_in("teacher"), enroll("zed"))
+    records = [("ann", 4, 0), ("bo", 3, 3), ("cy", 2, 4), ("di", 1, 0)]
+    students = records.map(((name, wins, losses)) => {
+      student = enroll(name)
+      arrange(teacher, student, forager, zed, wins)
+      arrange(teacher, zed, forager, student, losses)
+      student
+    })
+
+    standings = teacher.get("/standings")
+    for row, (name, points) in [("zed", 14), ("ann", 8), ("bo", 6), ("cy", 4), ("di", 2)] {
+      expect standings.text_at("standings.{row}.name") == name
+      expect standings.int_at("standings.{row}.points") == points
+    }
+
+    for student in students { submit(student, idler) }
+    play_night(teacher)
+    opponents = students.map(student => student.get("/results/18").text_at("opponent"))
+    expect opponents == ["di", "cy", "bo", "ann"]
   })
 }
