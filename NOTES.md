@@ -51,4 +51,3 @@ None.
 - Replays are played again from the saved seed and programs. So a change to the language or the game
   applies from the next night, and has to keep the old behavior for those already drawn.
 - A replay's speed may depend on the rival's program.
-- A decision's `ground` has the squares of its `saw`, without the robots and the chalk.

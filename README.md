@@ -52,6 +52,10 @@ This joins two students, gives each [a program](examples/forager.txt), and plays
 A game's replay shows a `rule` of more than 200 characters (code points) as its first 200 and "…".
 The whole rule plays, and every other reply shows it whole.
 
+A decision has three pictures of the 25 squares that the robot could see. `saw` has the robot as `@`
+and its teammates as `F`, and `chalk` has its team's marks. `ground` leaves out robots and chalk: `#`
+is a wall or past the edge, `*` is berries, `:` is your home, and `.` is anything else.
+
 ## The game
 
     : . . . . . . . . . . . * * .      1 2 3  your robots

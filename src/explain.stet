@@ -47,6 +47,15 @@ pub fn surroundings(view: View) -> List<Text> {
   rows_of(symbols, 2 * sight + 1)
 }
 
+// The same squares, with the robots and the chalk taken away.
+pub fn ground(view: View) -> List<Text> {
+  symbols: List<Text> = in_sight.map(offset => {
+    copy symbol_for(Sighting { ..view.at(offset), occupant: :nobody, chalk: 0 })
+  })
+
+  rows_of(symbols, 2 * sight + 1)
+}
+
 pub fn chalk_marks(view: View) -> List<Text> {
   rows_of(in_sight.map(offset => "{view.at(offset).chalk}"), 2 * sight + 1)
 }

@@ -155,6 +155,7 @@ data Step { line: Int, rule: Text, verdict: Text }
 // One decision: what the robot knew, each rule that it looked at, and what came of it.
 data Explanation is Json {
   saw: List<Text>,
+  ground: List<Text>,
   chalk: List<Text>,
   carrying: Int,
   dice: Int,
@@ -184,6 +185,7 @@ fn explanation_of(program: Program, turn: RobotTurn) -> Explanation {
   after = if decision.outcome is :acts(plan) { plan.memory } else { senses.memory }
   Explanation {
     saw: explain.surroundings(senses.view),
+    ground: explain.ground(senses.view),
     chalk: explain.chalk_marks(senses.view),
     carrying: senses.carrying,
     dice: senses.dice,

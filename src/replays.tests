@@ -250,3 +250,78 @@ test "any program's replay is small, and quotes the first 200 characters of each
     == moves_in(unpadded).map(move => (move.line, move.outcome))
   expect moves_in(replay).any(move => move.line == 2 and move.outcome == "Moved east.")
 }
+
+test "a decision shows the home that the robots are standing on" with scenarios {
+  with_server(() => {
+    (ann, _, teacher) = (enter("ann", "always wait"), enter("bo", "always wait"), log_in("teacher"))
+    play_night(teacher)
+
+    id = teacher.get("/students").text_at("students.0.id")
+    for (reader, root) in [(ann, ""), (teacher, "/students/{id}")] {
+      for number in 1..=2 {
+        reply = reader.get("{root}/results/1/games/{number}/turns/1/robots/2")
+        told = json.decode<Explanation>(reply.body)
+        expect told.ground.map(row => row[..5]) == ["# # :", "# # :", "# # :", "# # :", "# # :"]
+        expect told.saw.map(row => row[..5]) == ["# # F", "# # :", "# # @", "# # :", "# # F"]
+      }
+    }
+  })
+}
+
+const example_forager: [u8] = embed "../examples/forager.txt"
+
+test "a decision's ground shows the berry under a robot, and not the chalk" {
+  recording = recorded(example_forager.utf8_lossy())
+  var on_berries = 0, on_chalk = 0
+  recording.play((_, turns) => {
+    for turn in turns {
+      fired = move_of(recording.program(), turn).fired
+      told = explanation_of(recording.program(), turn)
+      if fired.has(5) {
+        expect middle_of(told.ground) == "*" and middle_of(told.saw) == "@"
+        on_berries += 1
+      }
+
+      if fired.has(7) {
+        expect middle_of(told.ground) == "." and middle_of(told.chalk) == "1"
+        on_chalk += 1
+      }
+    }
+  })
+
+  expect on_berries > 0 and on_chalk > 0
+}
+
+fn middle_of(picture: [Text]) -> Str { picture[2][4..5] }
+
+// A square of the field, counted from that side's own north-west corner.
+fn ground_at(game: Game, side: Side, x: Int, y: Int) -> Text {
+  if not (0 <= x < 15 and 0 <= y < 9) { return "#" }
+  at = if side is :west { 15 * y + x } else { 15 * (8 - y) + 14 - x }
+  if game.field.is_rock[at] { return "#" }
+  if game.field.berries[at] > 0 { "*" } else if x == 0 { ":" } else { "." }
+}
+
+test "a decision's ground is the field around the robot as its turn began, from either side" (
+  seed: Int,
+  picks: List<(u8, u8)>,
+  seat: Seat,
+  number: GameNumber,
+) {
+  program = parse(samples.mixed_up(picks))
+  contest = Contest { seed, programs: [program, program] }
+  recording = Recording { contest, number, seat, opponent: "bo", scored: contest.play() }
+  side = recording.side()
+  var before = Game(seed)
+  recording.play((game, turns) => {
+    for robot, turn in turns {
+      place = before.places[3 * Int(side) + robot].seen_from(side)
+      expect explanation_of(program, turn).ground == List.filled_by(5, row => {
+        y = place.y + row - 2
+        List.filled_by(5, column => ground_at(before, side, place.x + column - 2, y)).join(" ")
+      })
+    }
+
+    before = game
+  })
+}
