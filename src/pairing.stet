@@ -58,6 +58,10 @@ pub spec fn Pairing.has_no_rematch(self, entrants: [Entrant]) -> Bool {
   every pair in @pairs { are_strangers(entrants, pair.0, pair.1) }
 }
 
+spec fn is_owed_bye_before(one: Entrant, other: Entrant) -> Bool {
+  not one.is_new and (other.is_new or one.matches_since_bye > other.matches_since_bye)
+}
+
 // The graph library says that its matching leaves nobody out whenever that's possible, but has no
 // claim for it. So the claims about rematches suppose it, and pairing.tests tests it.
 pub spec fn matching_is_exact() -> Bool {
@@ -90,6 +94,15 @@ pub fn pair(entrants: [Entrant]) -> Pairing {
     }
   }
 
+  // Nobody is passed over for the bye if some pairing with no rematch would give it to them.
+  claim if matching_is_exact() and histories_agree(entrants) and result.bye is some(resting) {
+    every other: Pairing {
+      if other.seats_everyone(entrants.size) and other.has_no_rematch(entrants) {
+        other.bye is some(id) and not is_owed_bye_before(entrants[id], entrants[resting])
+      }
+    }
+  }
+
   var waiting: List<Id> = List.filled_by(entrants.size, id => id)
   waiting.sort_with((one, other) => entrants[one].outranks(entrants[other]))
   spec can_avoid = is_in_reach(entrants, waiting)
@@ -98,6 +111,7 @@ pub fn pair(entrants: [Entrant]) -> Pairing {
   prove every other: Pairing {
     if other.seats_everyone(entrants.size) and other.has_no_rematch(entrants) {
       can_pair_afresh(entrants, waiting)
+        and if other.bye is some(id) { can_rest(entrants, waiting, id) }
     }
   } by {
     at_the_start(other, entrants, waiting)
@@ -136,10 +150,29 @@ fn choose_bye(entrants: [Entrant], waiting: [Id]) -> Size {
     can_pair_afresh(entrants, waiting.without(result))
   }
 
+  claim if is_in_reach(entrants, waiting) and waiting.size % 2 == 1 {
+    every id in 0..entrants.size {
+      if can_rest(entrants, waiting, id) {
+        not is_owed_bye_before(entrants[id], entrants[waiting[result]])
+      }
+    }
+  }
+
   nobody = waiting.size
   in_turn = List.filled_by(waiting.size, place => (nobody, place)).sorted_by(((_, place)) => {
     (entrants[waiting[place]].is_new, -entrants[waiting[place]].matches_since_bye, -place)
   })
+
+  prove every place in 0..waiting.size { in_turn.has((nobody, place)) }
+  prove every link in in_turn { link.0 == nobody and 0 <= link.1 < nobody }
+  prove every later in 0..in_turn.size {
+    every earlier in 0..later {
+      not is_owed_bye_before(
+        entrants[waiting[in_turn[later].1]],
+        entrants[waiting[in_turn[earlier].1]],
+      )
+    }
+  }
 
   strangers = links(entrants, waiting, times_met: 0)
   chosen = first_affordable(nobody + 1, in_turn, strangers)
@@ -151,6 +184,19 @@ fn choose_bye(entrants: [Entrant], waiting: [Id]) -> Size {
       }
     } by {
       after_the_bye(entrants, waiting, partners, chosen.1)
+    }
+
+    prove every link in in_turn {
+      if can_pair_off_with(nobody + 1, in_turn + strangers, link) {
+        not is_owed_bye_before(entrants[waiting[link.1]], entrants[waiting[chosen.1]])
+      }
+    }
+
+    prove every partners: Partners {
+      if partners.are_fresh(entrants, waiting) {
+        in_turn.has((nobody, partners.of(nobody)))
+          and can_pair_off_with(nobody + 1, in_turn + strangers, (nobody, partners.of(nobody)))
+      }
     }
   }
 
@@ -241,6 +287,13 @@ fn first_affordable(place_count: Size, choices: [Link], others: [Link]) -> Link 
     and can_pair_off(place_count, choices + others)
   claim choices.has(result)
   claim if is_possible { can_pair_off_with(place_count, choices + others, result) }
+  claim if is_possible {
+    any at in 0..choices.size {
+      choices[at] == result and every earlier in 0..at {
+        not can_pair_off_with(place_count, choices + others, choices[earlier])
+      }
+    }
+  }
 
   best = most_pairs(place_count, choices + others)
 

@@ -97,6 +97,14 @@ fn expect_best_pairing(class: [Entrant]) {
 
   rematches = pairs.count(((one, other)) => class[one].meetings[other] > 0)
   expect rematches == fewest_rematches(class, everyone)
+
+  // The proof about the bye stops short of nights that have to have a rematch.
+  resting = class[bye else return]
+  for id, entrant in class {
+    if not entrant.is_new and entrant.matches_since_bye > resting.matches_since_bye {
+      expect fewest_rematches(class, everyone.filter(other => other != id)) > rematches
+    }
+  }
 }
 
 test "every history of up to six students gets the fewest rematches there could be" {

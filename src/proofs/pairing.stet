@@ -45,6 +45,15 @@ spec fn can_pair_afresh(entrants: [Entrant], waiting: [Id]) -> Bool {
   any partners: Partners { partners.are_fresh(entrants, waiting) }
 }
 
+// Whether that student can have the bye, and the rest be paired with no rematch.
+spec fn can_rest(entrants: [Entrant], waiting: [Id], id: Int) -> Bool {
+  any partners: Partners {
+    partners.are_fresh(entrants, waiting)
+      and waiting.get(partners.of(waiting.size)) is some(resting)
+      and resting == id
+  }
+}
+
 // Whether the code is bound to pair these students with no rematch.
 spec fn is_in_reach(entrants: [Entrant], waiting: [Id]) -> Bool {
   matching_is_exact()
@@ -132,6 +141,9 @@ proof fn last_choice_is_used(count: Int, choices: [Link], others: [Link], last: 
   require last == 0 or not can_pair_off(count, choices[..last] + others)
 
   claim can_pair_off_with(count, choices + others, choices[last])
+  claim every earlier in 0..last {
+    not can_pair_off_with(count, choices + others, choices[earlier])
+  }
 }
 
 pub spec fn Pairing.place_of(self, id: Id) -> Int? {
@@ -208,6 +220,7 @@ proof fn at_the_start(pairing: Pairing, entrants: [Entrant], waiting: [Id]) {
   require every id in 0..entrants.size { waiting.count(other => other == id) == 1 }
 
   claim can_pair_afresh(entrants, waiting)
+  claim if pairing.bye is some(id) { can_rest(entrants, waiting, id) }
 
   spec count = waiting.size + waiting.size % 2
   spec partners = Partners {
