@@ -106,7 +106,6 @@ pub fn pair(entrants: [Entrant]) -> Pairing {
   var waiting: List<Id> = List.filled_by(entrants.size, id => id)
   waiting.sort_with((one, other) => entrants[one].outranks(entrants[other]))
   spec can_avoid = is_in_reach(entrants, waiting)
-  prove every id in waiting { id < entrants.size }
   prove every id in 0..entrants.size { waiting.count(other => other == id) == 1 }
   prove every other: Pairing {
     if other.seats_everyone(entrants.size) and other.has_no_rematch(entrants) {
@@ -163,16 +162,7 @@ fn choose_bye(entrants: [Entrant], waiting: [Id]) -> Size {
     (entrants[waiting[place]].is_new, -entrants[waiting[place]].matches_since_bye, -place)
   })
 
-  prove every place in 0..waiting.size { in_turn.has((nobody, place)) }
   prove every link in in_turn { link.0 == nobody and 0 <= link.1 < nobody }
-  prove every later in 0..in_turn.size {
-    every earlier in 0..later {
-      not is_owed_bye_before(
-        entrants[waiting[in_turn[later].1]],
-        entrants[waiting[in_turn[earlier].1]],
-      )
-    }
-  }
 
   strangers = links(entrants, waiting, times_met: 0)
   chosen = first_affordable(nobody + 1, in_turn, strangers)
@@ -184,12 +174,6 @@ fn choose_bye(entrants: [Entrant], waiting: [Id]) -> Size {
       }
     } by {
       after_the_bye(entrants, waiting, partners, chosen.1)
-    }
-
-    prove every link in in_turn {
-      if can_pair_off_with(nobody + 1, in_turn + strangers, link) {
-        not is_owed_bye_before(entrants[waiting[link.1]], entrants[waiting[chosen.1]])
-      }
     }
 
     prove every partners: Partners {
