@@ -53,8 +53,20 @@ A game's replay shows a `rule` of more than 200 characters (code points) as its 
 The whole rule plays, and every other reply shows it whole.
 
 A decision has three pictures of the 25 squares that the robot could see. `saw` has the robot as `@`
-and its teammates as `F`, and `chalk` has its team's marks. `ground` leaves out robots and chalk: `#`
-is a wall or past the edge, `*` is berries, `:` is your home, and `.` is anything else.
+and its teammates as `F`, and `chalk` has its team's marks. `ground` leaves out robots and chalk:
+`#` is a wall or past the edge, `*` is berries, `:` is your home, and `.` is anything else.
+
+## For the teacher
+
+**The class code is shared.** One server is one class, and anyone who has the code can join it. They
+can take several of its 100 seats under other names, or join again after you remove them. Look for
+spare seats in `GET /students`, and remove each with `DELETE /students/:id`. To keep someone out,
+restart with a new `CLASS_CODE`, which leaves those who have joined as they are. A password can't be
+reset, so a student who forgets theirs has to be removed, and join again with a new record.
+
+**The data only grows.** Every night is kept, with a copy of each program that was entered, even
+after its student is removed. A full class with the longest programs adds about 1 MB a night, in
+memory and again on disk. Start each new course on new data, by setting `DATA` to an empty folder.
 
 ## The game
 
@@ -151,6 +163,9 @@ say that drawing a night or saving a score never crashes, which is only tested.
 - A night has no rematch if the students with a program could be paired with none, given all the
   saved matches. **This supposes that the graph library's matching pairs everyone whenever that's
   possible.** The library doesn't prove that, so it's tested here on graphs of up to 100.
+- Supposing the same, nobody gets the bye ahead of an entrant who has played more matches since
+  their own, if that entrant's bye would leave the night with no rematch. This covers the choice.
+  Counting those matches, telling who has never played, and saving the choice are only tested.
 - No route or job breaks these rules, which are also checked at every change:
   - Each program is entered in a new night as it stands, and gets one match or the bye.
   - No night is drawn until every earlier match has its score.
@@ -169,13 +184,15 @@ say that drawing a night or saving a score never crashes, which is only tested.
 ### Only tested
 - That a night has the fewest rematches when some can't be avoided. This is compared with trying
   every pairing for up to ten students, and with a count made by algebra for up to 100.
-- That students get the nearest opponent in the standings, who gets the bye, and the standings
-  themselves. Seasons of up to 18 nights, in which students join late, sit out and are removed, are
-  compared with a plain model.
+- That students get the nearest opponent by points a night, who gets the bye among equals or when a
+  rematch can't be avoided, and the standings. Seasons of up to 18 nights, in which students join
+  late, sit out and are removed, are compared with a plain model.
 - How a program's text is read, what a robot senses, which free square it chooses, and making the
   field.
 - The count of a student's forfeits, the rules and sentences in a replay, and that the rules
   reported as never run are those that no replay shows firing.
+- That a replay cuts long rules and is under 500 KB, and that a decision's `ground` is the field
+  around the robot, for generated programs.
 - That no reply has another student's rules, numbers or chalk. Replays are compared for generated
   pairs of rivals that act alike, and the server's replies for one such pair. The compiler limits
   which functions open a stored program, but a replay has to open both. How long a replay takes does
