@@ -18,6 +18,11 @@ None.
 8. I'm paired by my whole record: no night is drawn until every earlier match has its score.
 9. I don't get the bye while another entrant has played more matches since their own, unless theirs
    would add a rematch.
+10. Practice never touches the tournament: my saved program, results, standing, pairing and byes are
+    as if nobody had practised.
+11. The same two programs on the same field number always play the same games, and a kept practice's
+    replays and report show the games that were scored, whatever I save later.
+12. No other student can see my practices or play against my program in theirs.
 
 ## Other rules that a user would notice
 - One server is one class of at most 100 students, with one shared code. Removing a spare seat is
@@ -45,9 +50,18 @@ None.
 - Picking where there's no berry, or dropping away from home, wastes the turn but isn't a fault, so
   the rule's notes are kept.
 - Division rounds toward zero, and capital letters make no difference.
-- A removed student loses their account and program. Their past matches, and the programs that
-  played them, are kept for their opponents' replays, where they're "a former student".
+- A removed student loses their account, program and practices. Their past matches, and the programs
+  that played them, are kept for their opponents' replays, where they're "a former student".
 - A line ends at LF or CR LF. It's blank if it has only spaces, even no-break or zero-width ones.
 - Replays are played again from the saved seed and programs. So a change to the language or the game
   applies from the next night, and has to keep the old behavior for those already drawn.
 - A replay's speed may depend on the rival's program.
+- A practice keeps its own copy of both programs, even of the sample, and is replayed in the edition
+  of the language that it was played in. `saved` is the program as it was when the request came.
+- A practice's number is given when it's saved, so a refusal takes none. Numbers are never reused,
+  but a student who is removed and joins again starts from 1.
+- A practice's `lost_turns` puts an endless turn under the last rule that said `again`, as its replay
+  does.
+- A practice's query ignores names that it doesn't know.
+- A repeat of a practice under one `idempotency-key` gets the first one's report and takes no number.
+  It gets 404 once that practice is no longer kept.
