@@ -91,12 +91,20 @@ pub fn Contest.play(self) -> [Showing; 2] {
 
   claim @is_scored_by(result)
 
+  @play_watched((_, _, _) => {})
+}
+
+// Plays the match, and shows `watch` each robot's turn, in order of game, turn and robot.
+pub fn Contest.play_watched(self, watch: fn(Seat, GameNumber, RobotTurn)) -> [Showing; 2] {
+  claim @is_scored_by(result)
+
   var showings = [blank_showing(@programs[0]), blank_showing(@programs[1])]
   for number in 1..=2 {
     ended = @play_game(number, (_, turns) => {
       for id, turn in turns {
         seat: Seat = if side_for(:first, number) == side_of(id) { :first } else { :second }
         showings[Int(seat)].count(turn.decision)
+        watch(seat, number, turn)
       }
     })
 

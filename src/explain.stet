@@ -61,7 +61,7 @@ pub fn chalk_marks(view: View) -> List<Text> {
 }
 
 // The rule that the turn ended on, or none if the robot got past them all.
-pub fn deciding_line(program: Program, decision: Decision) -> Line? {
+pub fn deciding_line(program: Program, decision: Decision) -> read Line? {
   last = try decision.checks.last()
   if last.verdict is :skipped(_) { none } else { program.lines[last.line] }
 }

@@ -1,6 +1,9 @@
 // A practice: a run of matches on numbered fields, between a student's program and a sparring
 // partner. It holds all that its report and replays need, so nothing that's saved later affects it.
-import ./contest { Contest, Showing, Usage }
+import ./brain { Fault }
+import ./contest { Contest, GameNumber, Showing, Usage }
+import ./explain
+import ./game { RobotTurn }
 import ./language { Edition, Program, latest_edition }
 import ./parser
 import ./state { Source }
@@ -14,6 +17,11 @@ pub type MatchNumber = Int where 1 <= it <= max_matches
 
 pub type Opponent = forager | idle | saved
 
+pub data LostTurn { match_number: MatchNumber, game: GameNumber, turn: Int, robot: Int, why: Fault }
+
+// The turns that one line cost the student's robots.
+pub data Losses { count: Int, first: LostTurn }
+
 // What's by Seat has the student first, which gives them the west side in game 1.
 pub data Practice {
   edition: Edition,
@@ -24,8 +32,9 @@ pub data Practice {
   // Each match by Seat. To save room, the showings leave out their usage.
   matches: List<[Showing; 2]>,
 
-  // The student's usage, over all the matches.
+  // These are the student's, over all the matches. `losses` is by line number.
   usage: List<Usage>,
+  losses: Map<Int, Losses> = Map(),
 }
 
 // A practice that has played no match yet.
@@ -54,8 +63,13 @@ pub fn Practice.contest(self, number: MatchNumber) -> Contest {
 pub fn Practice.after_next_match(self) -> Practice {
   require @matches.size < max_matches
 
-  [mine, theirs] = @contest(@matches.size + 1).play()
+  number = @matches.size + 1
+  contest = @contest(number)
   var next = copy self
+  [mine, theirs] = contest.play_watched((seat, game, turn) => {
+    if seat is :first { next.count_loss(contest.programs[0], number, game, turn) }
+  })
+
   next.matches.push([Showing { ..mine, usage: [] }, Showing { ..theirs, usage: [] }])
   for index, usage in mine.usage {
     next.usage[index].reached += usage.reached
@@ -63,4 +77,18 @@ pub fn Practice.after_next_match(self) -> Practice {
   }
 
   next
+}
+
+// Turns come in the order that they're played, so the first that's counted is the earliest.
+fn Practice.count_loss(
+  edit self,
+  program: Program,
+  match_number: MatchNumber,
+  game: GameNumber,
+  turn: RobotTurn,
+) {
+  :forfeits(why) = turn.decision.outcome else return
+  line = explain.deciding_line(program, turn.decision) else panic("a turn is lost on some line")
+  first = LostTurn { match_number, game, turn: turn.senses.turn, robot: turn.senses.robot, why }
+  @losses.get_or_insert(line.number, Losses { count: 0, first }).count += 1
 }

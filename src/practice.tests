@@ -49,3 +49,24 @@ test "every number has a field of its own" {
 
   expect Set.of(layouts).size == last_field
 }
+
+fn lost_at(turn: Int, robot: Int, why: Fault) -> LostTurn {
+  LostTurn { match_number: 1, game: 1, turn, robot, why }
+}
+
+test "a lost turn is counted under the line that it ended on, and only for the student" {
+  source = """
+    # The robots go round between the first two rules.
+    if robot = 2 and a = 0 then set a to 1, again
+    if robot = 2 then set a to 0, again
+    if robot = 3 and 1 / chalk = 1 then wait
+    if turn = 100 then mark 10, wait
+    """
+  expect played(source, "always fly", 1, 2).losses == Map.of_pairs([
+    (3, Losses { count: 400, first: lost_at(1, 2, :endless) }),
+    (4, Losses { count: 400, first: lost_at(1, 3, :divided_by_zero) }),
+    (5, Losses { count: 4, first: lost_at(100, 1, :bad_mark(10)) }),
+  ])
+
+  expect played("always wait", source, 1, 2).losses.is_empty()
+}
