@@ -5,6 +5,7 @@ import server/private_rows { Private, Reader }
 import ./contest { Contest }
 import ./history { Match }
 import ./language { Program }
+import ./practice { Practice }
 import ./state { Source, State, Submission }
 
 // Leave to see one student's work.
@@ -35,6 +36,11 @@ pub fn Viewer.open(self, stored: Private<Submission>) -> Source {
   claim if succeeds { stored.owner == @reader.owner }
 
   error.found(stored.read(@reader)?.source)
+}
+
+pub fn Viewer.practice(self, state: State, number: Int) -> Practice {
+  stored = error.found(state.practices.get((@student(), number)))
+  error.found(stored.read(@reader))
 }
 
 // Opens both programs of a match, as they were when its night began. It's needed to play or replay

@@ -39,6 +39,10 @@ pub fn submit(student: TestClient, source: Str) {
 
 pub fn withdraw(student: TestClient) { expect student.delete("/program").status() == 204 }
 
+pub fn practise(student: TestClient, source: Str, query: Str = "") -> Reply {
+  student.post(if query.is_empty() { "/practice" } else { "/practice?{query}" }, source, :text)
+}
+
 // Has the teacher start a night, and waits for its matches.
 pub fn play_night(teacher: TestClient) {
   expect teacher.post("/nights", "").status() == 201

@@ -82,7 +82,7 @@ pub fn verdict(program: Program, decision: Decision, step: Size) -> Text {
 // What the robot did, or why it couldn't.
 pub fn outcome(turn: RobotTurn) -> Text {
   plan = match turn.decision.outcome {
-    :forfeits(fault) => return "Lost this turn, because {reason_for(fault)}."
+    :forfeits(fault) => return lost_turn(fault)
     :acts(plan) => plan
   }
 
@@ -105,6 +105,8 @@ pub fn outcome(turn: RobotTurn) -> Text {
     :forfeited => panic("a robot with a plan doesn't forfeit")
   }
 }
+
+pub fn lost_turn(fault: Fault) -> Text { "Lost this turn, because {reason_for(fault)}." }
 
 fn reason_for(fault: Fault) -> Text {
   match fault {

@@ -15,6 +15,7 @@ import server/saved_state
 import ./access
 import ./accounts { ClassCode }
 import ./nights
+import ./practices
 import ./programs
 import ./replays
 import ./results
@@ -34,6 +35,7 @@ fn add_routes(edit router: http.Router<Text>, local: Zone) {
   nights.add_routes(edit router, local)
   standings.add_routes(edit router)
   results.add_routes(edit router)
+  practices.add_routes(edit router)
   replays.add_routes(edit router)
   router.health("/healthz", () => true)
 }

@@ -32,11 +32,14 @@ fn view_of(source: Str) -> ProgramView {
   ProgramView { source, rule_count: program.lines.size - problems.size, problems }
 }
 
+pub fn source_in(body: http.Body) -> Source {
+  text = body.bytes.utf8() else fail error.bad_request("a program has to be UTF-8 text")
+  Source.of(text) else fail error.new(413, "a program can have at most 100 lines and 8,000 bytes")
+}
+
 // The body is the program's text. One with problems is saved too, and the reply lists them.
 fn submit(caller: SignedIn<Text>, request: Request, body: http.Body) -> ProgramView {
-  text = body.bytes.utf8() else fail error.bad_request("a program has to be UTF-8 text")
-  source =
-    Source.of(text) else fail error.new(413, "a program can have at most 100 lines and 8,000 bytes")
+  source = source_in(body)
 
   // The write's own response is kept for a day under each idempotency key, so it's left empty. A
   // repeat has the same body, and so gets the same view.

@@ -30,7 +30,12 @@ pub fn name_of(state: State, student: Str) -> Text {
 }
 
 // `berries` are by game.
-data Score { berries: [Int; 2], opponent_berries: [Int; 2], forfeited_turns: Int }
+pub data Score { berries: [Int; 2], opponent_berries: [Int; 2], forfeited_turns: Int }
+
+pub fn score_of(mine: Showing, theirs: Showing) -> Score {
+  Score { berries: mine.berries, opponent_berries: theirs.berries, forfeited_turns: mine.forfeits }
+}
+
 data Summary is Json { night: Int, result: Text, opponent: Text? = none, score: Score? = none }
 
 // Returns none if the student wasn't entered that night.
@@ -42,16 +47,11 @@ fn summarize(state: State, viewer: Viewer, night: Int) -> Summary? {
   :played(showings) = row.progress else return Summary { night, result: "waiting", opponent }
 
   (mine, theirs) = (showings[Int(seat)], showings[Int(seat.other())])
-  score = Score {
-    berries: mine.berries,
-    opponent_berries: theirs.berries,
-    forfeited_turns: mine.forfeits,
-  }
-
+  score = score_of(mine, theirs)
   Summary { night, result: contest.result_for(mine, theirs).name, opponent, score }
 }
 
-type Idleness = unreadable | never_reached | never_true
+pub type Idleness = unreadable | never_reached | never_true
 
 // Says why a rule never ran, or returns none if it did.
 fn idleness(line: Line, usage: Usage) -> Idleness? {
@@ -62,12 +62,12 @@ fn idleness(line: Line, usage: Usage) -> Idleness? {
   if usage.reached == 0 { :never_reached } else { :never_true }
 }
 
-data IdleRule is Json { line: Int, text: Text, why: Idleness }
+pub data IdleRule is Json { line: Int, text: Text, why: Idleness }
 
-fn idle_rules(program: Program, showing: Showing) -> List<IdleRule> {
+pub fn idle_rules(program: Program, usage: [Usage]) -> List<IdleRule> {
   var idle = List<IdleRule>()
   for index, line in program.lines {
-    if idleness(line, showing.usage[index]) is some(why) {
+    if idleness(line, usage[index]) is some(why) {
       idle.push(IdleRule { line: line.number, text: line.text, why })
     }
   }
@@ -92,7 +92,7 @@ fn report(state: State, viewer: Viewer, night: Int) -> Report {
 
   var never_ran: List<IdleRule>? = none
   if match_of(state, viewer, night) is some((row, seat)) and row.progress is :played(showings) {
-    never_ran = idle_rules(program, showings[Int(seat)])
+    never_ran = idle_rules(program, showings[Int(seat)].usage)
   }
 
   Report {

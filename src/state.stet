@@ -3,6 +3,7 @@ import server/private_rows { Private }
 import server/saved_state { Tx }
 import server/store
 import ./history { Match, MatchIndexes, MatchKey, Night, NightIndexes }
+import ./practice { Practice }
 
 pub const teacher_role = 1
 pub const max_students = 100  // A night is paired in one change, which has about a second.
@@ -21,6 +22,9 @@ pub type State {
 
   // Each program as it was when a night began, by night and student.
   pub entries: store.Table<(Int, Text), Private<Submission>> = store.Table(),
+
+  // By student, and their own count from 1.
+  pub practices: store.Table<(Text, Int), Private<Practice>> = store.Table(),
 }
 
 pub State is store.Tables
@@ -33,7 +37,7 @@ pub State is saved_state.Stored {
 
   fn rules(before: State, after: State, edit tx: Tx) {
     // A new table won't compile until it's listed here.
-    State { students, programs, nights, matches, entries } = after
+    State { students, programs, nights, matches, entries, practices: _ } = after
 
     is_own_seat = students.all_changes(before.students, (id, _, student) => {
       if student is none { tx.role >= teacher_role } else { id == tx.user_id }
