@@ -2,7 +2,7 @@
 import error
 import format
 import json { Json }
-import server/http { Created, Request, SignedIn }
+import server/http { Created, Request, SignedIn, Staff }
 import server/private_rows { Private }
 import server/verbs { Verbs }
 import ./access { Viewer }
@@ -11,11 +11,14 @@ import ./explain
 import ./practice { FieldNumber, MatchNumber, Opponent, Practice, last_field }
 import ./programs { Problem }
 import ./results { IdleRule, Score }
-import ./state { database, Source, State }
+import ./state { database, practices_kept, Source, State }
 
 pub fn add_routes(edit router: http.Router<Text>) {
   router.write("POST /practice", run)
+  router.read("GET /practice", list_own)
   router.read("GET /practice/:practice", show_own)
+  router.read("GET /students/:student/practice", list_to_teacher)
+  router.read("GET /students/:student/practice/:practice", show_to_teacher)
 }
 
 const sample_file: [u8] = embed "../examples/forager.txt"
@@ -86,6 +89,7 @@ fn save(caller: SignedIn<Text>, request: Request, played: Practice?) -> Int {
 fn keep(edit state: State, student: Str, row: Practice) -> Int {
   number = (state.practices.all().under(student).keys().last()?.1 else 0) + 1
   state.practices.insert((student, number), Private(student, row))
+  state.practices.remove((student, number - practices_kept))
   number
 }
 
@@ -166,4 +170,28 @@ fn report(state: State, viewer: Viewer, number: Int) -> Report {
 
 fn show_own(caller: SignedIn<Text>, request: Request, practice: Int) -> Report {
   database.read(request, state => report(state, access.as_student(state, caller), practice))
+}
+
+fn show_to_teacher(teacher: Staff<Text>, request: Request, student: Str, practice: Int) -> Report {
+  database.read(
+    request,
+    state => report(state, access.as_teacher(state, teacher, student), practice),
+  )
+}
+
+data Practices is Json { practices: List<Summary> }
+
+fn list(state: State, viewer: Viewer) -> Practices {
+  newest_first = state.practices.all().under(viewer.student()).reversed().keys()
+  Practices {
+    practices: newest_first.map(((_, number)) => summarize(number, viewer.practice(state, number))),
+  }
+}
+
+fn list_own(caller: SignedIn<Text>, request: Request) -> Practices {
+  database.read(request, state => list(state, access.as_student(state, caller)))
+}
+
+fn list_to_teacher(teacher: Staff<Text>, request: Request, student: Str) -> Practices {
+  database.read(request, state => list(state, access.as_teacher(state, teacher, student)))
 }

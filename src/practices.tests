@@ -1,5 +1,6 @@
 import server/scenarios { Reply, TestClient, kill, start }
 import ./classroom { enroll, enter, log_in, practise, submit, with_server, withdraw }
+import ./samples
 
 fn report_in(reply: Reply) -> Report { json.decode<Report>(reply.body) }
 
@@ -60,7 +61,7 @@ test "problems, rules and lost turns are those of the program that was sent" wit
 
     submit(ann, faulty)
     reply = practise(ann, "always wait", "opponent=saved")
-    for list in ["problems", "lost_turns", "never_ran"] { expect reply.json_at(list) == "[]" }
+    for part in ["problems", "lost_turns", "never_ran"] { expect reply.json_at(part) == "[]" }
   })
 }
 
@@ -101,5 +102,84 @@ test "a repeat gets the first report and takes no number, and little is kept for
     expect practise(keyed, "", query).text_at("error") == "key_reused"
     expect practise(ann, "", "matches=1").int_at("practice") == 3
     expect scenarios.stored_rows("kit_keys_used").sum(row => row.value.size) < 1_000
+  })
+}
+
+fn numbers_in(reply: Reply) -> List<Int> {
+  json.decode<Practices>(reply.body).practices.map(summary => summary.practice)
+}
+
+test "the list has each practice's totals, newest first" with scenarios {
+  with_server(() => {
+    ann = enroll("ann")
+    expect ann.get("/practice").body == `{"practices":[]}`
+
+    _ = practise(ann, "", "opponent=idle&matches=2&field=5")
+    scores = report_in(practise(ann, samples.forager, "matches=8")).matches.map(each => each.score)
+    mine = scores.map(score => score.berries.sum())
+    theirs = scores.map(score => score.opponent_berries.sum())
+    margins = List.filled_by(8, at => mine[at] - theirs[at])
+    expect margins.any(margin => margin > 0) and margins.any(margin => margin < 0)
+
+    listed = ann.get("/practice")
+    expect listed.int_at("practices.size") == 2
+    expect listed.json_at("practices.0") == json.encode(Summary {
+      practice: 2,
+      opponent: :forager,
+      field: 1,
+      won: margins.count(margin => margin > 0),
+      drew: margins.count(margin => margin == 0),
+      lost: margins.count(margin => margin < 0),
+      berries: mine.sum(),
+      opponent_berries: theirs.sum(),
+    })
+
+    expect listed.json_at("practices.1")
+      == `{"practice":1,"opponent":"idle","field":5,`
+        + `"won":0,"drew":2,"lost":0,"berries":0,"opponent_berries":0}`
+  })
+}
+
+test "each student's newest 20 are kept through a power cut, and no number is reused"
+    with scenarios {
+  with_server(() => {
+    (ann, bo) = (enroll("ann"), enroll("bo"))
+    for _ in 0..2 { _ = practise(bo, "", "matches=1") }
+    for number in 1..=22 {
+      expect practise(ann, "", "matches=1").int_at("practice") == number
+    }
+
+    scenarios.power_loss()
+    start([])
+
+    expect numbers_in(ann.get("/practice")) == List.filled_by(20, at => 22 - at)
+    expect ann.get("/practice/3").status() == 200 and numbers_in(bo.get("/practice")) == [2, 1]
+    for gone in ["0", "2", "23", "-1", "x"] { expect ann.get("/practice/{gone}").status() == 404 }
+    expect practise(ann, "", "matches=1").int_at("practice") == 23
+    expect scenarios.stored_rows("practices").size == 22
+  })
+}
+
+test "only its student and the teacher see a practice, until the student is removed"
+    with scenarios {
+  with_server(() => {
+    (ann, bo, cy, teacher) = (enroll("ann"), enroll("bo"), enroll("cy"), log_in("teacher"))
+    hers = "/students/{teacher.get("/students").text_at("students.0.id")}"
+    for student in [ann, cy] { _ = practise(student, sample, "matches=1") }
+
+    expect bo.get("/practice/1").status() == 404 and numbers_in(bo.get("/practice")) == []
+    for path in ["/practice", "/practice/1"] {
+      expect teacher.get("{hers}{path}").body == ann.get(path).body
+      expect bo.get("{hers}{path}").status() == 403 and teacher.get(path).status() == 403
+    }
+
+    _ = practise(ann, sample, "matches=1")
+    expect teacher.delete(hers).status() == 204
+    for path in ["/practice", "/practice/1"] { expect teacher.get("{hers}{path}").status() == 404 }
+    expect scenarios.stored_rows("practices").size == 1 and numbers_in(cy.get("/practice")) == [1]
+
+    back = enroll("ann")
+    expect numbers_in(back.get("/practice")) == []
+    expect practise(back, sample, "matches=1").int_at("practice") == 1
   })
 }

@@ -6,7 +6,8 @@ import ./history { Match, MatchIndexes, MatchKey, Night, NightIndexes }
 import ./practice { Practice }
 
 pub const teacher_role = 1
-pub const max_students = 100  // A night is paired in one change, which has about a second.
+pub const max_students = 100   // A night is paired in one change, which has about a second.
+pub const practices_kept = 20  // for each student
 
 pub data Student { name: Text }
 
