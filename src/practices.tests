@@ -2,6 +2,9 @@ import server/scenarios { Reply, TestClient, kill, start }
 import ./classroom { enroll, enter, log_in, practise, submit, with_server, withdraw }
 import ./samples
 
+const a_replay = "/matches/1/games/2"
+const a_decision = "/matches/1/games/2/turns/9/robots/3"
+
 fn report_in(reply: Reply) -> Report { json.decode<Report>(reply.body) }
 
 test "the sample draws with itself on fields 1 to 10, and isn't saved" with scenarios {
@@ -154,7 +157,10 @@ test "each student's newest 20 are kept through a power cut, and no number is re
 
     expect numbers_in(ann.get("/practice")) == List.filled_by(20, at => 22 - at)
     expect ann.get("/practice/3").status() == 200 and numbers_in(bo.get("/practice")) == [2, 1]
-    for gone in ["0", "2", "23", "-1", "x"] { expect ann.get("/practice/{gone}").status() == 404 }
+    for gone in ["0", "2", "23", "-1", "x", "2{a_replay}", "2{a_decision}"] {
+      expect ann.get("/practice/{gone}").status() == 404
+    }
+
     expect practise(ann, "", "matches=1").int_at("practice") == 23
     expect scenarios.stored_rows("practices").size == 22
   })
@@ -167,19 +173,134 @@ test "only its student and the teacher see a practice, until the student is remo
     hers = "/students/{teacher.get("/students").text_at("students.0.id")}"
     for student in [ann, cy] { _ = practise(student, sample, "matches=1") }
 
-    expect bo.get("/practice/1").status() == 404 and numbers_in(bo.get("/practice")) == []
-    for path in ["/practice", "/practice/1"] {
+    paths: List<Text> = [
+      "/practice",
+      "/practice/1",
+      "/practice/1{a_replay}",
+      "/practice/1{a_decision}",
+    ]
+    expect paths[1..].all(path => bo.get(path).status() == 404)
+    expect numbers_in(bo.get("/practice")) == []
+    for path in paths {
+      expect ann.get(path).status() == 200
       expect teacher.get("{hers}{path}").body == ann.get(path).body
       expect bo.get("{hers}{path}").status() == 403 and teacher.get(path).status() == 403
     }
 
     _ = practise(ann, sample, "matches=1")
     expect teacher.delete(hers).status() == 204
-    for path in ["/practice", "/practice/1"] { expect teacher.get("{hers}{path}").status() == 404 }
+    for path in paths { expect teacher.get("{hers}{path}").status() == 404 }
     expect scenarios.stored_rows("practices").size == 1 and numbers_in(cy.get("/practice")) == [1]
 
     back = enroll("ann")
     expect numbers_in(back.get("/practice")) == []
     expect practise(back, sample, "matches=1").int_at("practice") == 1
+  })
+}
+
+// Both replays of a match, and some decisions from each.
+fn games_of(student: TestClient, number: Int, place: Int) -> List<Text> {
+  [1, 2].flat_map(game => {
+    ["", "/turns/1/robots/1", "/turns/47/robots/2", "/turns/100/robots/3"].map(part => {
+      reply = student.get("/practice/{number}/matches/{place}/games/{game}{part}")
+      expect reply.status() == 200
+      copy reply.body
+    })
+  })
+}
+
+test "a field's number gives everyone the same games, even after a restart" with scenarios {
+  with_server(() => {
+    (ann, bo) = (enroll("ann"), enroll("bo"))
+    hers = practise(ann, sample, "opponent=idle&field=7&matches=3")
+    her_games = games_of(ann, 1, 2)
+    expect her_games != games_of(ann, 1, 1)
+    kill()
+    start([])
+
+    his = practise(bo, sample, "opponent=idle&field=8&matches=1")
+    expect his.json_at("matches.0.score") == hers.json_at("matches.1.score")
+    expect games_of(bo, 1, 1) == her_games
+
+    _ = practise(bo, "always wait", "field=8&matches=1")
+    for game in 1..=2 {
+      before = bo.get("/practice/1/matches/1/games/{game}")
+      after = bo.get("/practice/2/matches/1/games/{game}")
+      expect after.json_at("start") == before.json_at("start")
+      expect before.text_at("opponent") == "idle" and after.text_at("opponent") == "forager"
+    }
+
+    for path in [
+      "0/games/1", "4/games/1", "21/games/1", "1/games/3", "1/games/1/turns/101/robots/1",
+      "1/games/1/turns/1/robots/4",
+    ] {
+      expect ann.get("/practice/1/matches/{path}").status() == 404
+    }
+  })
+}
+
+test "a practice against the saved program stays as it was, whatever is saved later"
+    with scenarios {
+  with_server(() => {
+    ann = enter("ann", sample)
+    reply = practise(ann, "always wait", "opponent=saved&matches=2")
+    expect reply.int_at("lost") == 2 and ann.get("/program").text_at("source") == sample
+    expect ann.get("/practice/1{a_replay}").text_at("opponent") == "saved"
+    games = [games_of(ann, 1, 1), games_of(ann, 1, 2)]
+
+    submit(ann, "always wait")
+    expect practise(ann, "always wait", "opponent=saved&matches=2").int_at("drew") == 2
+    withdraw(ann)
+    kill()
+    start([])
+
+    expect ann.get("/practice/1").body == reply.body
+    expect [games_of(ann, 1, 1), games_of(ann, 1, 2)] == games
+    expect practise(ann, "always wait", "opponent=saved").status() == 409
+  })
+}
+
+// The parts of a replay that a report is made from.
+data SeenMove { robot: Int, fired: List<Int>, line: Int?, outcome: Text }
+data SeenTurn { turn: Int, robots: List<SeenMove>, berries: Int, opponent_berries: Int }
+data SeenGame is Json { turns: List<SeenTurn> }
+
+fn is_lost(move: SeenMove) -> Bool { move.outcome.starts_with("Lost this turn") }
+
+test "a report says just what can be counted from its replays" (
+  mine: List<(u8, u8)>,
+  theirs: List<(u8, u8)>,
+  field: u8,
+) with scenarios {
+  source = samples.mixed_up(mine)
+  with_server(() => {
+    ann = enter("ann", samples.mixed_up(theirs))
+    told = report_in(practise(ann, source, "opponent=saved&matches=2&field={Int(field) + 1}"))
+
+    var fired = Set<Int>(), lost = List<(Int?, FirstLoss)>()
+    for played in told.matches {
+      for game in 1..=2 {
+        body = ann.get("/practice/1/matches/{played.number}/games/{game}").body
+        turns = json.decode<SeenGame>(body).turns
+        expect turns[99].berries == played.score.berries[game - 1]
+        expect turns[99].opponent_berries == played.score.opponent_berries[game - 1]
+        for SeenTurn { turn, robots, .. } in turns {
+          for move in robots { fired.extend(move.fired) }
+          for SeenMove { robot, line, outcome, .. } in robots.filter(move => is_lost(move)) {
+            lost.push((line, FirstLoss { match_number: played.number, game, turn, robot, outcome }))
+          }
+        }
+      }
+
+      expect played.score.forfeited_turns
+        == lost.count(((_, at)) => at.match_number == played.number)
+    }
+
+    lines = List.filled_by(source.lines().size, at => at + 1)
+    expect told.never_ran.map(rule => rule.line) == lines.filter(line => not fired.has(line))
+    expect told.lost_turns == lines.filter_map(line => {
+      on_line = lost.filter(each => each.0 == line)
+      LostTurns { line, count: on_line.size, first: try on_line.first()?.1 }
+    })
   })
 }

@@ -10,6 +10,7 @@ import ./explain
 import ./field { Side }
 import ./game { Game, RobotTurn, number_of, side_of, team_size, turn_count }
 import ./language { Program }
+import ./practice { MatchNumber, Practice }
 import ./results
 import ./senses { Memory }
 import ./state { database, State }
@@ -24,6 +25,22 @@ pub fn add_routes(edit router: http.Router<Text>) {
   router.read(
     "GET /students/:student/results/:night/games/:number/turns/:turn/robots/:robot",
     student_decision,
+  )
+
+  router.read("GET /practice/:practice/matches/:place/games/:number", own_practice_replay)
+  router.read(
+    "GET /practice/:practice/matches/:place/games/:number/turns/:turn/robots/:robot",
+    own_practice_decision,
+  )
+
+  router.read(
+    "GET /students/:student/practice/:practice/matches/:place/games/:number",
+    student_practice_replay,
+  )
+
+  router.read(
+    "GET /students/:student/practice/:practice/matches/:place/games/:number/turns/:turn/robots/:robot",
+    student_practice_decision,
   )
 }
 
@@ -73,6 +90,64 @@ fn student_decision(
   })
 }
 
+fn own_practice_replay(
+  caller: SignedIn<Text>,
+  request: Request,
+  practice: Int,
+  place: MatchNumber,
+  number: GameNumber,
+) -> Replay {
+  database.read(request, state => {
+    row = access.as_student(state, caller).practice(state, practice)
+    find_in_practice(row, place, number).replay()
+  })
+}
+
+fn student_practice_replay(
+  teacher: Staff<Text>,
+  request: Request,
+  student: Str,
+  practice: Int,
+  place: MatchNumber,
+  number: GameNumber,
+) -> Replay {
+  database.read(request, state => {
+    row = access.as_teacher(state, teacher, student).practice(state, practice)
+    find_in_practice(row, place, number).replay()
+  })
+}
+
+fn own_practice_decision(
+  caller: SignedIn<Text>,
+  request: Request,
+  practice: Int,
+  place: MatchNumber,
+  number: GameNumber,
+  turn: TurnNumber,
+  robot: RobotNumber,
+) -> Explanation {
+  database.read(request, state => {
+    row = access.as_student(state, caller).practice(state, practice)
+    find_in_practice(row, place, number).explanation(turn, robot)
+  })
+}
+
+fn student_practice_decision(
+  teacher: Staff<Text>,
+  request: Request,
+  student: Str,
+  practice: Int,
+  place: MatchNumber,
+  number: GameNumber,
+  turn: TurnNumber,
+  robot: RobotNumber,
+) -> Explanation {
+  database.read(request, state => {
+    row = access.as_teacher(state, teacher, student).practice(state, practice)
+    find_in_practice(row, place, number).explanation(turn, robot)
+  })
+}
+
 // One game that a student played, and how it was scored.
 type Recording {
   contest: Contest,
@@ -89,6 +164,17 @@ fn find(state: State, viewer: Viewer, night: Int, number: GameNumber) -> Recordi
 
   opponent = results.name_of(state, row.student(seat.other()))
   Recording { contest: access.contest_for(state, night, row), number, seat, opponent, scored }
+}
+
+fn find_in_practice(row: Practice, place: MatchNumber, number: GameNumber) -> Recording {
+  scored = error.found(row.matches.get(place - 1))
+  Recording {
+    contest: row.contest(place),
+    number,
+    seat: :first,
+    opponent: row.opponent.name,
+    scored,
+  }
 }
 
 fn Recording.side(self) -> Side { contest.side_for(@seat, @number) }

@@ -325,3 +325,14 @@ test "a decision's ground is the field around the robot as its turn began, from 
     before = game
   })
 }
+
+test "a practice's replay is a night's on that field, with the student west in game 1" {
+  row = Practice([forager, wanderer], :saved, 7).after_next_match()
+  contest = Contest { seed: 7, programs: [parse(forager), parse(wanderer)] }
+  number = each(1..=2)
+  night = Recording { contest, number, seat: :first, opponent: "saved", scored: contest.play() }
+  practised = find_in_practice(row, 1, number)
+  expect (practised.side() is :west) == (number == 1)
+  expect practised.replay() == night.replay()
+  expect practised.explanation(50, 2) == night.explanation(50, 2)
+}
