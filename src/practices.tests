@@ -1,5 +1,6 @@
-import server/scenarios { Reply, TestClient, kill, start }
-import ./classroom { enroll, enter, log_in, practise, submit, with_server, withdraw }
+import tasks
+import server/scenarios { Reply, TestClient, kill, start, wait }
+import ./classroom { enroll, enter, log_in, play_night, practise, submit, with_server, withdraw }
 import ./samples
 
 const a_replay = "/matches/1/games/2"
@@ -302,5 +303,56 @@ test "a report says just what can be counted from its replays" (
       on_line = lost.filter(each => each.0 == line)
       LostTurns { line, count: on_line.size, first: try on_line.first()?.1 }
     })
+  })
+}
+
+test "standings, pairing and the bye are as if nobody had practised" with scenarios {
+  set_time_limit(2m)
+  with_server(() => {
+    (ann, zed, teacher) = (enter("ann", sample), enter("zed", ""), log_in("teacher"))
+    (bo, cy) = (enroll("bo"), enroll("cy"))
+    play_night(teacher)
+    withdraw(ann)
+    submit(bo, "")
+    play_night(teacher)
+
+    before = ["/standings", "/results", "/program"].map(path => copy bo.get(path).body)
+    expect practise(cy, sample, "matches=20").status() == 201
+    expect practise(bo, sample, "opponent=idle&matches=20").int_at("won") == 20
+    expect ["/standings", "/results", "/program"].map(path => copy bo.get(path).body) == before
+
+    withdraw(zed)
+    for student in [ann, cy] { submit(student, "") }
+    play_night(teacher)
+    expect bo.get("/results/3").text_at("result") == "bye"
+    expect ann.get("/results/3").text_at("opponent") == "cy"
+  })
+}
+
+test "whatever fails, a practice that's repeated is kept once" with scenarios {
+  set_time_limit(5m)
+  with_server(() => {
+    ann = enroll("ann").with_header("idempotency-key", "once")
+    first = simulate(() => practise(ann, "always wait", "opponent=idle&matches=1"))
+    wait(1m)
+    if first.end is :status(201) { expect ann.get("/practice/1").body == first.body }
+    expect practise(ann, "always wait", "opponent=idle&matches=1").int_at("practice") == 1
+    expect numbers_in(ann.get("/practice")) == [1]
+  })
+}
+
+test "a student who is removed as they practise leaves no practice behind" with scenarios {
+  set_time_limit(5m)
+  with_server(() => {
+    (ann, teacher) = (enroll("ann"), log_in("teacher"))
+    id = teacher.get("/students").text_at("students.0.id")
+    statuses = simulate(only: [], () => tasks.map_index(2, task => match task {
+      0 => practise(ann, "", "opponent=idle&matches=1").status()
+      else => teacher.delete("/students/{id}").status()
+    }))
+
+    // She's refused by sign-in or by the route, according to when she's removed.
+    expect statuses[0] is 201 | 401 | 403 and statuses[1] == 204
+    expect scenarios.stored_rows("practices").is_empty()
   })
 }

@@ -38,7 +38,7 @@ pub State is saved_state.Stored {
 
   fn rules(before: State, after: State, edit tx: Tx) {
     // A new table won't compile until it's listed here.
-    State { students, programs, nights, matches, entries, practices: _ } = after
+    State { students, programs, nights, matches, entries, practices } = after
 
     is_own_seat = students.all_changes(before.students, (id, _, student) => {
       if student is none { tx.role >= teacher_role } else { id == tx.user_id }
@@ -103,7 +103,48 @@ pub State is saved_state.Stored {
       proved require if before.is_valid() { after.is_valid() }
       proved require if before.is_valid() { is_everyone_drawn }
     }
+
+    is_own_practice = practices.all_changes(before.practices, (key, was, now) => match now {
+      some(stored) => was is none and key.0 == tx.user_id and stored.owner == key.0
+      none => not students.has(key.0) or practices.has((key.0, key.1 + practices_kept))
+    })
+
+    kept_is_own_practice = tx.keeps_rule(
+      "only its student adds a practice, and it stays as it is until they have 20 newer ones",
+      is_own_practice,
+    )
+    proved require kept_is_own_practice
+
+    is_practice_enrolled = practices.all_changes(
+      before.practices,
+      (key, _, now) => now is none or students.has(key.0),
+    )
+      and students.all_changes(
+        before.students,
+        (id, _, now) => now is not none or practices.count_under(id) == 0,
+      )
+
+    kept_is_practice_enrolled =
+      tx.keeps_rule("only someone in the class has practices", is_practice_enrolled)
+    proved require kept_is_practice_enrolled
+
+    is_practice_apart = practices.all_changes(
+      before.practices,
+      (_, _, now) => now is none or has_same_tournament(before, after),
+    )
+
+    kept_is_practice_apart = tx.keeps_rule("practising changes nothing else", is_practice_apart)
+    proved require kept_is_practice_apart
   }
+}
+
+fn has_same_tournament(before: State, after: State) -> Bool {
+  State { students, programs, nights, matches, entries, practices: _ } = after
+  students.all_changes(before.students, (_, _, _) => false)
+    and programs.all_changes(before.programs, (_, _, _) => false)
+    and nights.all_changes(before.nights, (_, _, _) => false)
+    and matches.all_changes(before.matches, (_, _, _) => false)
+    and entries.all_changes(before.entries, (_, _, _) => false)
 }
 
 pub fn State.is_playing(self) -> Bool {

@@ -3,7 +3,7 @@
 import ./contest { Showing }
 
 // Returns whether the rules let `user_id` make this edit to a class of Ann and Bo, whose first
-// match has been played and whose second is due.
+// match has been played and whose second is due. Bo has practised once.
 fn is_allowed(user_id: Str, make_edit: fn(edit State)) -> Bool {
   is_allowed_after(unplayed, user_id, make_edit)
 }
@@ -16,6 +16,7 @@ fn is_allowed_after(second_match: Match, user_id: Str, make_edit: fn(edit State)
   var before = State {}
   for name in ["ann", "bo"] { enroll(edit before, name) }
   before.programs.put("ann", program_of("ann"))
+  practise(edit before, "bo", 1)
   draw(edit before, 1, played)
   draw(edit before, 2, second_match)
 
@@ -31,6 +32,10 @@ fn enroll(edit state: State, name: Str) { state.students.put(name, Student { nam
 fn remove(edit state: State, name: Str) {
   state.students.remove(name)
   state.programs.remove(name)
+}
+
+fn practise(edit state: State, name: Str, number: Int, source: Source = "") {
+  state.practices.put((name, number), Private(name, Practice([source, ""], :idle, 1)))
 }
 
 fn program_of(owner: Str, source: Source = "always wait") -> Private<Submission> {
@@ -116,4 +121,44 @@ test "a night is drawn once, and a match is scored once" {
     ..unplayed,
     students: ["cy", "di"],
   }))
+}
+
+test "only its student adds a practice, and it stays as it is until they have 20 newer ones" {
+  expect is_allowed("bo", state => practise(edit state, "bo", 2))
+  expect not is_allowed(each("ann", "teacher", ""), state => practise(edit state, "bo", 2))
+  expect not is_allowed("bo", state => practise(edit state, "bo", 1, "always pick"))
+  expect not is_allowed("bo", state => {
+    state.practices.put(("bo", 2), Private("ann", Practice(["", ""], :idle, 1)))
+  })
+
+  for newest in [1, 20, 21] {
+    expect (newest == 21) == is_allowed("bo", state => {
+      for number in 2..=newest { practise(edit state, "bo", number) }
+      state.practices.remove(("bo", 1))
+    })
+  }
+}
+
+test "only someone in the class has practices" {
+  expect not is_allowed("cy", state => practise(edit state, "cy", 1))
+  expect not is_allowed("teacher", state => remove(edit state, "bo"))
+  expect is_allowed("teacher", state => {
+    remove(edit state, "bo")
+    state.practices.remove(("bo", 1))
+  })
+}
+
+test "practising changes nothing else" {
+  (touched, practises) = (each(0..5), each(false, true))
+  before = if touched == 3 { unplayed } else { played }
+  expect practises != is_allowed_after(before, "bo", state => {
+    if practises { practise(edit state, "bo", 2) }
+    match touched {
+      0 => state.students.put("bo", Student { name: "Bo" })
+      1 => state.programs.put("bo", program_of("bo"))
+      2 => draw(edit state, 3, none, bye: "ann")
+      3 => state.matches.put((2, 0), played)
+      else => state.entries.put((2, "bo"), program_of("bo"))
+    }
+  })
 }
