@@ -65,3 +65,5 @@ None.
 - A practice's query ignores names that it doesn't know.
 - A repeat of a practice under one `idempotency-key` gets the first one's report and takes no number.
   It gets 404 once that practice is no longer kept.
+- A student has one practice played at a time. Another waits up to 5 seconds for its turn, and then
+  gets 429. There's no limit on how many are sent one after another.

@@ -4,6 +4,7 @@ import format
 import json { Json }
 import server/http { Created, Request, SignedIn, Staff }
 import server/private_rows { Private }
+import server/slots
 import server/verbs { Verbs }
 import ./access { Viewer }
 import ./contest { GameNumber, MatchResult }
@@ -14,7 +15,10 @@ import ./results { IdleRule, Score }
 import ./state { database, practices_kept, Source, State }
 
 pub fn add_routes(edit router: http.Router<Text>) {
-  router.write("POST /practice", run)
+  // With a time limit of its own, a practice takes no quick request's slot, and may go on computing
+  // on a busy server. This one leaves time for a whole class to send the largest at once.
+  router.with(http.Options { time_limit: 5m }, group => group.write("POST /practice", run))
+
   router.read("GET /practice", list_own)
   router.read("GET /practice/:practice", show_own)
   router.read("GET /students/:student/practice", list_to_teacher)
@@ -55,12 +59,26 @@ fn run(
     source_of(state, access.as_student(state, caller), wanted.opponent)
   })
 
-  played = rival.map(other => play(request, [source, other], wanted))
-  number = save(caller, request, played)
+  number = in_turn(caller.id, () => {
+    save(caller, request, rival.map(other => play(request, [source, other], wanted)))
+  })
+
   saved = database.state()
   Created(report(saved, access.as_student(saved, caller), number))
 }
 
+const max_wait = 5s
+
+// Each student has one practice played at a time, so that nobody can take over the server.
+fn in_turn(student: Str, work: fn() -> Int fails error.Error) -> Int {
+  slots.run_when_free("practice by {student}", () => 1, max_wait, work) else fail error.new(
+    429,
+    "your other practices are still being played",
+    code: "still_practising",
+  )
+}
+
+// This is done before the write, and in time slices, so that nights and classmates carry on.
 fn play(request: Request, sources: [Source; 2], wanted: Wanted) -> Practice {
   request.compute(() => {
     var played = Practice(sources, wanted.opponent, wanted.field)

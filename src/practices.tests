@@ -356,3 +356,41 @@ test "a student who is removed as they practise leaves no practice behind" with 
     expect scenarios.stored_rows("practices").is_empty()
   })
 }
+
+test "practices that come at once, in the middle of a night, each get their own number"
+    with scenarios {
+  set_time_limit(5m)
+  with_server(() => {
+    (ann, bo, teacher) = (enter("ann", ""), enter("bo", ""), log_in("teacher"))
+    replies = simulate(only: [], () => tasks.map_index(4, task => match task {
+      0 | 1 => practise(ann, "# Try {task}", "opponent=idle&matches=1")
+      2 => practise(bo, "", "opponent=saved&matches=1")
+      else => teacher.post("/nights", "")
+    }))
+
+    expect replies.all(reply => reply.status() == 201) and replies[2].int_at("practice") == 1
+    expect numbers_in(ann.get("/practice")) == [2, 1]
+    for task, reply in replies[..2] {
+      expect reply.text_at("source") == "# Try {task}"
+      expect ann.get("/practice/{reply.int_at("practice")}").body == reply.body
+    }
+
+    wait(3s)
+    expect ann.get("/results/1").text_at("result") == "drew"
+  })
+}
+
+test "a practice that waits too long behind its student's own is refused, and nobody else's is"
+    with scenarios {
+  with_server(() => {
+    (ann, bo) = (enroll("ann"), enroll("bo"))
+    scenarios.set_disk_fault(:slow(6s))
+    replies = tasks.map([ann, ann, bo], student => practise(student, "", "matches=1"))
+    scenarios.set_disk_fault(:ok)
+
+    hers = replies[..2].sorted_by(reply => reply.status())
+    expect hers.map(reply => reply.status()) == [201, 429] and replies[2].status() == 201
+    expect hers[1].text_at("error") == "still_practising"
+    expect practise(ann, "", "matches=1").int_at("practice") == 2
+  })
+}
