@@ -39,6 +39,10 @@ pub fn Viewer.open(self, stored: Private<Submission>) -> Source {
 }
 
 pub fn Viewer.practice(self, state: State, number: Int) -> Practice {
+  claim if succeeds {
+    state.practices.row((@reader.owner, number)) is some(stored) and stored.owner == @reader.owner
+  }
+
   stored = error.found(state.practices.get((@student(), number)))
   error.found(stored.read(@reader))
 }

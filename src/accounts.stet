@@ -79,7 +79,7 @@ fn remove_student(teacher: Staff<Text>, request: Request, student: Str) -> Respo
     members.remove_account(edit tx, student, members.as_staff(teacher), database)
     state.students.remove(student)
     state.programs.remove(student)
-    for key in state.practices.all().under(student).keys() { state.practices.remove(key) }
+    _ = state.practices.remove_range(:under(student))
     http.empty(204)
   })
 }

@@ -54,6 +54,11 @@ pub fn Practice.field_of(self, number: MatchNumber) -> Int { @first_field + numb
 
 // Scoring and replays both start from this.
 pub fn Practice.contest(self, number: MatchNumber) -> Contest {
+  claim result.seed == @first_field + number - 1
+  claim every seat in 0..2 {
+    result.programs[seat] == parser.parse_in(@edition, @sources[seat])
+  }
+
   Contest {
     seed: @field_of(number),
     programs: [@program(), parser.parse_in(@edition, @sources[1])],
@@ -62,6 +67,15 @@ pub fn Practice.contest(self, number: MatchNumber) -> Contest {
 
 pub fn Practice.after_next_match(self) -> Practice {
   require @matches.size < max_matches
+
+  // The score that's kept is that of the games which a replay of this match will play.
+  claim result.matches.size == @matches.size + 1
+  claim result.contest(@matches.size + 1).is_scored_by(result.matches[@matches.size])
+
+  // Earlier matches keep their scores, and all that their replays start from.
+  claim result.matches[..@matches.size] == @matches[..]
+  claim result.edition == @edition and result.sources == @sources
+  claim result.first_field == @first_field
 
   number = @matches.size + 1
   contest = @contest(number)

@@ -30,6 +30,13 @@ const sample: Source = sample_file.utf8_lossy()
 
 // Returns none if the student asks for their saved program and has none.
 fn source_of(state: State, viewer: Viewer, opponent: Opponent) -> Source? {
+  // The only stored program that a student can play against is their own.
+  claim if succeeds and opponent is :saved and result is some(source) {
+    state.programs.row(viewer.student()) is some(stored)
+      and stored.owner == viewer.student()
+      and if viewer.open(stored) returns own { source == own }
+  }
+
   match opponent {
     :forager => sample
     :idle => "always wait"
