@@ -3,7 +3,8 @@
 An HTTP service that runs a nightly tournament for one class. Each student writes a short list of
 rules for a team of three berry-gathering robots. At two each morning the service checks the
 programs, pairs students with similar records and plays the matches. Students get replays that show
-which rule fired, and the teacher sees the rules that never ran.
+which rule fired, and the teacher sees the rules that never ran. Students can also
+[practise](#practising) at any time.
 
 ## Running it
 
@@ -41,9 +42,13 @@ This joins two students, gives each [a program](examples/forager.txt), and plays
 | | `GET /results/:night` | The score, the program's problems, and its rules that never ran |
 | | `GET /results/:night/games/:number` | The replay of game 1 or 2 |
 | | `GET /results/:night/games/:number/turns/:turn/robots/:robot` | One decision: what the robot knew, and why each rule was skipped or fired |
+| | `POST /practice` | Plays the body at once, without saving it as their program |
+| | `GET /practice`, `GET /practice/:practice` | Their practices, newest first, or one's report |
+| | `GET /practice/:practice/matches/:match/games/…` | A practice's replays and decisions, as for a night |
 | Teacher | `GET /students`, `DELETE /students/:id` | Lists or removes students |
 | | `GET /students/:id/program` | A student's program |
 | | `GET /students/:id/results/:night/games/…` | A student's replays and decisions, as above |
+| | `GET /students/:id/practice`, `GET /students/:id/practice/…` | A student's practices, as above |
 | | `GET /nights`, `GET /nights/:night` | The nights, and each student's rules that never ran |
 | | `POST /nights` | Plays an extra night now |
 
@@ -56,6 +61,41 @@ A decision has three pictures of the 25 squares that the robot could see. `saw` 
 and its teammates as `F`, and `chalk` has its team's marks. `ground` leaves out robots and chalk:
 `#` is a wall or past the edge, `*` is berries, `:` is your home, and `.` is anything else.
 
+## Practising
+
+One match can't tell you whether a change helped, so try it over many. With `$url` and `$student` as
+above, this plays a program against the sample forager, and then against the one that you've saved:
+
+    cp examples/forager.txt mine.txt    # Now change it.
+    curl -s $url/practice --data-binary @mine.txt -H "$student" | python3 -m json.tool
+    curl -s "$url/practice?opponent=saved&matches=20" --data-binary @mine.txt -H "$student"
+
+    curl -s $url/practice -H "$student"
+    curl -s $url/practice/1/matches/3/games/1 -H "$student" | python3 -m json.tool
+    curl -s $url/practice/1/matches/3/games/1/turns/9/robots/2 -H "$student" | python3 -m json.tool
+
+| In the query | Can be | If it's left out |
+|-|-|-|
+| `opponent` | `forager` ([the sample](examples/forager.txt)), `idle` (`always wait`), or `saved` (your own saved program, or 409 if you have none) | `forager` |
+| `matches` | 1 to 20 | 10 |
+| `field` | The first match's field. Each later match takes the next, up to 9,999 | 1 |
+
+A field's number fixes its layout and its luck, so the same two programs always play the same games
+on it. Compare two versions on the same fields, and then try some others, since a night draws its
+field by chance. A match is played as at night, and you have the field's west side in game 1.
+
+The report has your totals (`won`, `drew`, `lost`, `berries` and `opponent_berries`), each of the
+`matches`, your `source` and its `problems`, and the rules that `never_ran` in any game.
+`lost_turns` has each line that cost your robots a turn, with a `count`, and the `match`, `game`,
+`turn` and `robot` of the `first`, so that you can look up that decision.
+
+Practice counts for nothing in the tournament, and only you and the teacher can see it. To enter the
+program, save it with `PUT /program`. Your newest 20 practices are kept.
+
+**You have one practice played at a time.** One that you send meanwhile waits for its turn, and gets
+429 (`still_practising`) if that takes over 5 seconds. Send as many as you like one after another.
+An ordinary practice takes about 10 ms, and 20 matches between the slowest programs about 3 seconds.
+
 ## For the teacher
 
 **The class code is shared.** One server is one class, and anyone who has the code can join it. They
@@ -64,9 +104,13 @@ spare seats in `GET /students`, and remove each with `DELETE /students/:id`. To 
 restart with a new `CLASS_CODE`, which leaves those who have joined as they are. A password can't be
 reset, so a student who forgets theirs has to be removed, and join again with a new record.
 
-**The data only grows.** Every night is kept, with a copy of each program that was entered, even
+**The nights only grow.** Every night is kept, with a copy of each program that was entered, even
 after its student is removed. A full class with the longest programs adds about 1 MB a night, in
 memory and again on disk. Start each new course on new data, by setting `DATA` to an empty folder.
+
+**Practices take a fixed amount of room.** One takes at most about 40 KB of memory and 30 KB of
+disk, so a full class's 2,000 take about 80 MB and 60 MB. Allow several times that on disk, where
+older ones stay until the server tidies its files. Removing a student deletes their practices.
 
 ## The game
 
@@ -156,6 +200,10 @@ toward something that it can't see, or has no action after 20 passes through its
 - If two rivals' robots choose the same actions in a turn, then your robots' turns and your picture
   of the field are the same against both, whatever the rivals' rules, numbers, chalk and forfeits.
   This stops short of the replies that are built from those.
+- When a practice plays a match, the berries that it records are what its two programs deliver from
+  both sides of that numbered field, in the games that a replay plays again. Its earlier matches
+  keep their scores. That the programs and the field are those that were asked for is only tested.
+- The `saved` opponent that's looked up for a student is their own saved program.
 
 ### Proved of the saved data
 These take the store's tables and indexes on trust. They're about what a change saves, and don't
@@ -175,6 +223,9 @@ say that drawing a night or saving a score never crashes, which is only tested.
   - Students enroll themselves, and only the teacher removes them.
   - Only someone in the class has a program, so a removed student is entered in no more nights.
   - Only its student changes a program, unless the teacher removes them from the class.
+  - A change that saves a practice changes no student, program, night, entry or match.
+  - Only its student adds a practice. It never changes, and stays until they have the one that's
+    numbered 20 higher, or are removed. A removed student has no practices left.
 - Every match belongs to a night and has both its programs, in any data that this server wrote.
 
 ### Only checked as the server runs
@@ -199,5 +250,11 @@ say that drawing a night or saving a score never crashes, which is only tested.
   depend on the rival's program.
 - That old matches still replay. [57 matches](src/golden/matches.txt) are pinned turn for turn. They
   use every word of the language, every kind of forfeit, and 20 lines that can't be read.
+- That standings, pairing and the bye take no account of practices, that no reply shows a practice
+  to a classmate, and a practice's numbering, refusals and survival of a crash.
+- A practice's report. For generated programs, its scores, lost turns and rules that never ran are
+  compared with a count from its replays.
+- That the largest practice takes under 10 seconds, and that a classmate waits under 2 and a full
+  night finishes while one student keeps 40 of them waiting.
 - The schedule, the refusals while a night is being played, crashes and disk faults in the middle of
   one, and a full class of 100 with the slowest programs, whose night takes under a minute.
