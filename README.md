@@ -201,8 +201,8 @@ toward something that it can't see, or has no action after 20 passes through its
   of the field are the same against both, whatever the rivals' rules, numbers, chalk and forfeits.
   This stops short of the replies that are built from those.
 - When a practice plays a match, the berries that it records are what its two programs deliver from
-  both sides of that numbered field, in the games that a replay plays again. Its earlier matches
-  keep their scores. That the programs and the field are those that were asked for is only tested.
+  both sides of that numbered field, and its earlier matches keep their scores. That the programs
+  and the field are those that were asked for, and that a replay opens that match, are only tested.
 - The `saved` opponent that's looked up for a student is their own saved program.
 
 ### Proved of the saved data

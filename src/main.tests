@@ -84,5 +84,6 @@ test "Bo can't tell which of two programs Ann played him with" with scenarios {
 }
 
 test "no sequence of requests breaks a rule" (seed: request_search.Seed) with scenarios {
+  set_time_limit(2m)  // It sends many practices, and each plays whole matches.
   request_search.run(with_server, seed, set_up_student)
 }
