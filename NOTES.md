@@ -1,7 +1,9 @@
 # Notes
 
 ## Open questions about the spec
-None.
+- Should a showcase be allowed to break rule 3 (no needless rematch) or rule 9 (a fair bye)? Its
+  ticket lifts neither, so for now it waits on a night when it would. Two students who have already
+  met may therefore wait for weeks, until the class can't avoid a rematch.
 
 ## Rules that must always hold
 1. No two robots ever end a turn on the same square, and no robot gains by being first in a list.
@@ -23,6 +25,9 @@ None.
 11. The same two programs on the same field number always play the same games, and a kept practice's
     replays and report show the games that were scored, whatever I save later.
 12. No other student can see my practices or play against my program in theirs.
+13. A showcase stays, even through a crash, until its match is drawn, the teacher replaces or cancels
+    it, or one of the two is removed. It's never used for a second night.
+14. Only the teacher can see or change the showcase.
 
 ## Other rules that a user would notice
 - One server is one class of at most 100 students, with one shared code. Removing a spare seat is
@@ -43,6 +48,11 @@ None.
 - The bye goes to the entrant who has played the most matches since their last bye, or in all if
   they've had none. Nights sat out add nothing and reset nothing. Among equals it goes to the lowest
   ranked, and someone who has never played a match comes last.
+- A showcase's two students meet whatever their records, and the rest are paired as above. It waits
+  only if one has no program, or if that night would have a rematch where the usual draw has none,
+  or would give the bye to someone with fewer matches since their last than the usual draw does.
+- So on a night that has to have a rematch, a showcase may add more. It may also leave the bye to a
+  newcomer, in place of someone who has played no match since their own.
 - A rule has run if its conditions held in either game of that night, even if its actions then lost
   the turn. A student with the bye has no list of rules that never ran.
 - A rule that never ran is `unreadable`, `never_reached` or `never_true`. The last includes one
