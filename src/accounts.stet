@@ -34,7 +34,7 @@ JoinAttempts is http.Limit {
 }
 
 data Join is Json { name: Text, password: account.Password, class_code: Text }
-data StudentView is Json { id: Text, name: Text }
+pub data StudentView is Json { id: Text, name: Text }
 
 fn join(_: Anyone<JoinAttempts>, request: Request, form: Join) -> Response {
   // The code comes first, or a 409 would tell a stranger which names are taken.
@@ -80,6 +80,7 @@ fn remove_student(teacher: Staff<Text>, request: Request, student: Str) -> Respo
     state.students.remove(student)
     state.programs.remove(student)
     _ = state.practices.remove_range(:under(student))
+    if state.showcase is some(picked) and picked.students().has(student) { state.showcase = none }
     http.empty(204)
   })
 }

@@ -48,3 +48,15 @@ pub fn play_night(teacher: TestClient) {
   expect teacher.post("/nights", "").status() == 201
   scenarios.wait(3s)
 }
+
+pub fn id_of(teacher: TestClient, name: Str) -> Text {
+  class = teacher.get("/students")
+  rows = List.filled_by(class.int_at("students.size"), row => "students.{row}")
+  found = rows.first_where(row => class.text_at("{row}.name") == name) else panic("no such student")
+  class.text_at("{found}.id")
+}
+
+pub fn pick_showcase(teacher: TestClient, one: Str, other: Str) {
+  ids: List<Text> = [id_of(teacher, one), id_of(teacher, other)]
+  expect teacher.put("/showcase", json.object().put("students", ids).finish()).status() == 200
+}

@@ -19,6 +19,7 @@ import ./practices
 import ./programs
 import ./replays
 import ./results
+import ./showcases
 import ./standings
 import ./state { database, teacher_role }
 
@@ -33,6 +34,7 @@ fn add_routes(edit router: http.Router<Text>, local: Zone) {
   accounts.add_routes(edit router)
   programs.add_routes(edit router)
   nights.add_routes(edit router, local)
+  showcases.add_routes(edit router)
   standings.add_routes(edit router)
   results.add_routes(edit router)
   practices.add_routes(edit router)

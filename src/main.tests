@@ -3,7 +3,7 @@ import clock
 import server/access_test { Customer }
 import server/request_search
 import server/scenarios
-import ./classroom { enroll, enter, log_in, play_night, practise, with_server }
+import ./classroom { enroll, enter, log_in, pick_showcase, play_night, practise, with_server }
 
 // The access test knows a leak by `secret`. Classmates are meant to see each other's names, so
 // those who play have it only in their programs.
@@ -14,10 +14,13 @@ fn set_up_student(secret: Str) -> Customer {
   _ = enter("{name}-rival", "always {secret}")
   play_night(teacher)
   expect practise(student, "always {secret}", "opponent=saved&matches=1").status() == 201
+
+  // The test reuses the ids that the teacher sends, even to remove them, so `student` isn't picked.
+  pick_showcase(teacher, secret, "{name}-rival")
   Customer {
     people: [student],
     staff: [teacher],
-    staff_only: ["/students/*", "/nights/*"],
+    staff_only: ["/students/*", "/nights/*", "/showcase"],
     leavers: [(spare, spare.new_request("POST", "/logout", ""))],
   }
 }
@@ -47,7 +50,7 @@ test "a student's list of results has nothing of anyone else's nights" with scen
   // The test above covers the other routes.
   others: List<Text> = [
     "/join", "/login", "/logout", "/program", "/standings", "/students/*", "/nights/*",
-    "/results/:night/*", "/practice/*",
+    "/results/:night/*", "/practice/*", "/showcase",
   ]
   access_test.run(with_server, set_up_retired_student, others.map(path => :untested(path)))
 }

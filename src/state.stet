@@ -15,6 +15,17 @@ pub type Source = Text where it.size <= 8_000 and it.lines().size <= 100
 
 pub data Submission { source: Source }
 
+// Two students whom the teacher wants to meet, in the order that they were given.
+pub type Showcase { one: Text, other: Text } where one != other
+
+pub Showcase is store.Row
+pub Showcase is Equal
+
+pub fn Showcase.new(one: Str, other: Str) -> Showcase { Showcase { one, other } }
+
+// Who they are is only for the teacher to see, so package.stet lists the modules that may ask.
+pub fn Showcase.students(self) -> [Text; 2] { [@one, @other] }
+
 pub type State {
   pub students: store.Table<Text, Student> = store.Table(),  // by member id
   pub programs: store.Table<Text, Private<Submission>> = store.Table(),  // by student
@@ -26,6 +37,8 @@ pub type State {
 
   // By student, and their own count from 1.
   pub practices: store.Table<(Text, Int), Private<Practice>> = store.Table(),
+
+  pub showcase: Showcase? = none,
 }
 
 pub State is store.Tables
@@ -38,7 +51,7 @@ pub State is saved_state.Stored {
 
   fn rules(before: State, after: State, edit tx: Tx) {
     // A new table won't compile until it's listed here.
-    State { students, programs, nights, matches, entries, practices } = after
+    State { students, programs, nights, matches, entries, practices, showcase: _ } = after
 
     is_own_seat = students.all_changes(before.students, (id, _, student) => {
       if student is none { tx.role >= teacher_role } else { id == tx.user_id }
@@ -139,12 +152,13 @@ pub State is saved_state.Stored {
 }
 
 fn has_same_tournament(before: State, after: State) -> Bool {
-  State { students, programs, nights, matches, entries, practices: _ } = after
+  State { students, programs, nights, matches, entries, practices: _, showcase } = after
   students.all_changes(before.students, (_, _, _) => false)
     and programs.all_changes(before.programs, (_, _, _) => false)
     and nights.all_changes(before.nights, (_, _, _) => false)
     and matches.all_changes(before.matches, (_, _, _) => false)
     and entries.all_changes(before.entries, (_, _, _) => false)
+    and showcase == before.showcase
 }
 
 pub fn State.is_playing(self) -> Bool {

@@ -149,7 +149,7 @@ test "only someone in the class has practices" {
 }
 
 test "practising changes nothing else" {
-  (touched, practises) = (each(0..5), each(false, true))
+  (touched, practises) = (each(0..6), each(false, true))
   before = if touched == 3 { unplayed } else { played }
   expect practises != is_allowed_after(before, "bo", state => {
     if practises { practise(edit state, "bo", 2) }
@@ -158,6 +158,7 @@ test "practising changes nothing else" {
       1 => state.programs.put("bo", program_of("bo"))
       2 => draw(edit state, 3, none, bye: "ann")
       3 => state.matches.put((2, 0), played)
+      4 => state.showcase = Showcase("ann", "bo")
       else => state.entries.put((2, "bo"), program_of("bo"))
     }
   })
