@@ -103,10 +103,7 @@ pub fn pair(entrants: [Entrant]) -> Pairing {
     }
   }
 
-  var waiting: List<Id> = List.filled_by(entrants.size, id => id)
-  waiting.sort_with((one, other) => entrants[one].outranks(entrants[other]))
-  spec can_avoid = is_in_reach(entrants, waiting)
-  prove every id in 0..entrants.size { waiting.count(other => other == id) == 1 }
+  waiting = ranking(entrants)
   prove every other: Pairing {
     if other.seats_everyone(entrants.size) and other.has_no_rematch(entrants) {
       can_pair_afresh(entrants, waiting)
@@ -116,7 +113,43 @@ pub fn pair(entrants: [Entrant]) -> Pairing {
     at_the_start(other, entrants, waiting)
   }
 
-  var pairing = Pairing { pairs: [], bye: none }
+  pair_off(entrants, waiting)
+}
+
+// Has the showcase's two students meet, and pairs the rest as usual. But if that would cost anyone
+// a needless rematch or a bye out of turn (NOTES.md's rules 3 and 9), it ignores the showcase.
+pub fn pair_around(entrants: [Entrant], showcase: (Id, Id)) -> Pairing {
+  require entrants.all(entrant => entrant.meetings.size == entrants.size)
+  require showcase.0 != showcase.1, showcase.0 < entrants.size, showcase.1 < entrants.size
+
+  rest = ranking(entrants).filter(id => id != showcase.0 and id != showcase.1)
+  var wanted = pair_off(entrants, rest)
+  wanted.pairs.push(showcase)
+
+  usual = pair(entrants)
+  is_needless_rematch = wanted.has_rematch(entrants) and not usual.has_rematch(entrants)
+  is_bye_out_of_turn = wanted.bye is some(resting)
+    and usual.bye is some(due)
+    and entrants[resting].matches_since_bye < entrants[due].matches_since_bye
+
+  if is_needless_rematch or is_bye_out_of_turn { usual } else { wanted }
+}
+
+fn Pairing.has_rematch(self, entrants: [Entrant]) -> Bool {
+  @pairs.any(((one, other)) => entrants[one].meetings[other] > 0)
+}
+
+fn ranking(entrants: [Entrant]) -> List<Id> {
+  var ids: List<Id> = List.filled_by(entrants.size, id => id)
+  ids.sort_with((one, other) => entrants[one].outranks(entrants[other]))
+  ids
+}
+
+// Settles the bye and the pairs among just these entrants.
+fn pair_off(entrants: [Entrant], ranked: [Id]) -> Pairing {
+  spec can_avoid = is_in_reach(entrants, ranked)
+
+  var waiting = copy ranked, pairing = Pairing { pairs: [], bye: none }
   if waiting.size % 2 == 1 { pairing.bye = waiting.remove(choose_bye(entrants, waiting)) }
 
   while not waiting.is_empty() {

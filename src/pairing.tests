@@ -186,3 +186,80 @@ test "a full class avoids rematches when the nearest opponent is always the wron
   pairs = pair(class).pairs
   expect pairs.size == 50 and pairs.all(((higher, lower)) => lower == higher + 50)
 }
+
+test "a showcase's two meet, and the rest are paired by rank" {
+  expect pair_around(class_of([0, 0]), (1, 0)).pairs == [(1, 0)]
+  expect pair_around(class_of([5, 4, 3, 2, 1, 0]), (0, 5)).pairs == [(1, 2), (3, 4), (0, 5)]
+  expect pair_around(class_of([4, 3, 2, 1, 0]), (0, 4))
+    == Pairing { pairs: [(1, 2), (0, 4)], bye: 3 }
+}
+
+test "a showcase is ignored if it would give its two, or any others, a needless rematch" {
+  class = class_of([3, 2, 1, 0], met: [each((0, 3), (1, 2))])
+  expect pair_around(class, (0, 3)).pairs == [(0, 1), (2, 3)]
+}
+
+test "a showcase may add a rematch to a night that has to have one" {
+  class = class_of([3, 2, 1, 0], met: [(0, 1), (0, 2), (0, 3), (1, 2)])
+  expect pair_around(class, (0, 3)).pairs == [(1, 2), (0, 3)]
+}
+
+test "a showcase is ignored if one of its two is due the bye, unless another is equally due" {
+  var class = class_of([2, 1, 0])
+  class[2].matches_since_bye = 1
+  expect pair_around(class, (1, 2)).bye == 2
+  class[0].matches_since_bye = 1
+  expect pair_around(class, (1, 2)).bye == 0
+}
+
+test "a showcase may leave the bye to a newcomer, if nobody has played since their own" {
+  var class = class_of([2, 1, 0])
+  class[2].is_new = true
+  expect pair_around(class, (0, 1)).bye == 2
+}
+
+// Works out by trying every pairing whether the two should meet, and who may then have the bye.
+fn expect_fair_showcase(class: [Entrant], showcase: (Id, Id)) {
+  everyone: List<Id> = List.filled_by(class.size, id => id)
+  rest = everyone.filter(id => id != showcase.0 and id != showcase.1)
+  rematches = fewest_rematches(class, rest) + min(class[showcase.0].meetings[showcase.1], 1)
+  can_meet = (rematches == 0 or fewest_rematches(class, everyone) > 0)
+    and longest_run(class, rest) >= longest_run(class, everyone)
+
+  drawn = pair_around(class, showcase)
+  expect can_meet == (drawn.pairs.has(showcase) or drawn.pairs.has((showcase.1, showcase.0)))
+  if can_meet {
+    expect drawn.pairs.count(((one, other)) => class[one].meetings[other] > 0) == rematches
+    if drawn.bye is some(id) {
+      expect class[id].matches_since_bye == longest_run(class, rest)
+    }
+  } else {
+    expect drawn == pair(class)
+  }
+}
+
+// The most matches since a bye, of those whose bye would add no rematch. It's 0 if there's no bye.
+fn longest_run(class: [Entrant], ids: [Id]) -> Int {
+  if ids.size % 2 == 0 { return 0 }
+
+  fewest = fewest_rematches(class, ids)
+  could_rest = ids.filter(id => fewest_rematches(class, ids.filter(other => other != id)) == fewest)
+  could_rest.map(id => class[id].matches_since_bye).max() else panic("someone has the bye")
+}
+
+test "a showcase is ignored only for a needless rematch or a bye out of turn" (seed: Int) {
+  var rng = random.new(seed)
+  var class = class_of(List.filled_by(rng.between(2, 8), _ => rng.below(6)))
+  crowding = rng.float()
+  for one in 0..class.size {
+    class[one].is_new = rng.chance(0.2)
+    if not class[one].is_new { class[one].matches_since_bye = rng.below(3) }
+    for other in 0..one {
+      if rng.chance(crowding) { record_meetings(edit class, [(one, other)]) }
+    }
+  }
+
+  for one in 0..class.size {
+    for other in 0..one { expect_fair_showcase(class, (one, other)) }
+  }
+}
