@@ -7,7 +7,7 @@ limits src/main.stet
   // `including` lets an operator link a subfolder to another disk, which they name in MORE_DATA.
   may edit ($DATA or data) including $MORE_DATA
   only src/nights, src/replays may use src/access.contest_for
-  only src/accounts, src/showcases may use src/state.Showcase.students
+  only src/accounts, src/nights, src/showcases may use src/state.Showcase.students
   // A night's entries are read by `Night.program`, in that night's edition of the language.
   only src/programs may use src/parser.parse
   nobody may use saved_state.Tx.skip_proof

@@ -91,7 +91,10 @@ fn draw_night(edit state: State, night: Int, students: [Text], now: Moment) {
     }
   }
 
-  drawn = pair_by_history(state, students)
+  showcase = showcase_among(state, students)
+  drawn = pair_by_history(state, students, showcase)
+  if showcase is some((one, other)) and drawn.has_pair(one, other) { state.showcase = none }
+
   bye = drawn.bye.map(id => students[id])
   state.nights.insert(night, Night { started_at: now, bye, edition: latest_edition })
   enter_programs(edit state, night)
@@ -113,7 +116,13 @@ spec fn is_fresh(way: Pairing, matches: Matches, students: [Text]) -> Bool {
   }
 }
 
-fn pair_by_history(state: State, students: [Text]) -> Pairing {
+// Returns none unless both of the showcase's students are among these.
+fn showcase_among(state: State, students: [Text]) -> (Id, Id)? {
+  [one, other] = (try state.showcase).students()
+  (try students.find(one), try students.find(other))
+}
+
+fn pair_by_history(state: State, students: [Text], showcase: (Id, Id)?) -> Pairing {
   claim result.seats_everyone(students.size)
   claim if pairing.matching_is_exact() and can_avoid_rematches(state.matches, students) {
     is_fresh(result, state.matches, students)
@@ -123,7 +132,7 @@ fn pair_by_history(state: State, students: [Text]) -> Pairing {
 
   prove pairing.histories_agree(entrants)
 
-  pairing.pair(entrants)
+  if showcase is some(pair) { pairing.pair_around(entrants, pair) } else { pairing.pair(entrants) }
 }
 
 fn enter_programs(edit state: State, night: Int) {

@@ -27,6 +27,10 @@ fn Entrant.outranks(self, other: Entrant) -> Bool {
 
 pub data Pairing { pairs: List<(Id, Id)>, bye: Id? }
 
+pub fn Pairing.has_pair(self, one: Id, other: Id) -> Bool {
+  @pairs.has((one, other)) or @pairs.has((other, one))
+}
+
 pub spec fn Pairing.seats_for(self, id: Int) -> Int {
   byes = if @bye is some(resting) and resting == id { 1 } else { 0 }
   @pairs.count(pair => pair.0 == id) + @pairs.count(pair => pair.1 == id) + byes

@@ -1,5 +1,11 @@
-import server/scenarios { TestClient, anonymous }
-import ./classroom { enroll, enter, id_of, log_in, pick_showcase, with_server }
+import tasks
+import server/scenarios { TestClient, anonymous, day, kill, start, wait }
+import ./classroom {
+  enroll, enter, id_of, log_in, pick_showcase, play_night, submit, with_server, withdraw,
+}
+import ./samples { forager }
+
+const idler = "always wait"
 
 fn body_of(ids: List<Text>) -> Text { json.object().put("students", ids).finish() }
 
@@ -77,5 +83,211 @@ test "removing either student cancels the showcase, and so can the teacher" with
     pick_showcase(teacher, "ann", "bo")
     for _ in 0..2 { expect teacher.delete("/showcase").status() == 204 }
     expect picked(teacher) is none
+  })
+}
+
+// A night's matches and its bye, in order of name, as in "ann-cy bo".
+fn draw_of(teacher: TestClient, night: Int) -> Text {
+  report = teacher.get("/nights/{night}")
+  rows = List.filled_by(report.int_at("students.size"), row => "students.{row}")
+  rows
+    .filter_map(row => {
+      name = report.text_at("{row}.name")
+      if report.text_at("{row}.result") == "bye" { return some(name) }
+      opponent = report.text_at("{row}.opponent")
+      if name < opponent { some("{name}-{opponent}") } else { none }
+    })
+    .join(" ")
+}
+
+// Enters these students, and returns their teacher.
+fn class_of(names: [Str]) -> TestClient {
+  for name in names { _ = enter(name, idler) }
+  log_in("teacher")
+}
+
+test "the two meet on the next night, in a match that counts" with scenarios {
+  is_scheduled = each(false, true)
+  with_server(() => {
+    (_, teacher) = (enter("ann", forager), class_of(["bo", "cy", "di"]))
+    pick_showcase(teacher, "di", "ann")
+    expect picked(teacher) == "di and ann"
+
+    if is_scheduled { wait(day) } else { play_night(teacher) }
+    expect draw_of(teacher, 1) == "ann-di bo-cy" and picked(teacher) is none
+    standings = teacher.get("/standings")
+    expect standings.text_at("standings.0.name") == "ann"
+    expect standings.int_at("standings.0.points") == 2
+  })
+}
+
+test "the bye and the other pairs are settled among the rest" with scenarios {
+  set_time_limit(2m)
+  (entering, opponent, expected) =
+    each((6, "flo", "ann-flo bo-cy di-ed"), (5, "di", "ann-di bo-cy ed"))
+  with_server(() => {
+    // Each letter is a night on which they won, drew or lost against Zed.
+    records = [("ann", "w"), ("bo", "wd"), ("cy", "d"), ("di", "dl"), ("ed", "dll"), ("flo", "l")]
+    (teacher, zed) = (log_in("teacher"), enroll("zed"))
+    students = records.map(((name, results)) => {
+      student = enroll(name)
+      for result in results.bytes {
+        submit(student, if result == 'w' { forager } else { idler })
+        submit(zed, if result == 'l' { forager } else { idler })
+        play_night(teacher)
+      }
+
+      withdraw(student)
+      student
+    })
+
+    withdraw(zed)
+    for student in students[..entering] { submit(student, idler) }
+    pick_showcase(teacher, "ann", opponent)
+    play_night(teacher)
+    expect draw_of(teacher, 11) == expected
+  })
+}
+
+test "of three students, the one who isn't picked has the bye" with scenarios {
+  with_server(() => {
+    teacher = class_of(["ann", "bo", "cy"])
+    pick_showcase(teacher, "ann", "bo")
+    play_night(teacher)
+    expect draw_of(teacher, 1) == "ann-bo cy"
+  })
+}
+
+test "a showcase waits until both have a program in" with scenarios {
+  with_server(() => {
+    teacher = log_in("teacher")
+    (ann, bo, cy, di) = (enroll("ann"), enroll("bo"), enroll("cy"), enroll("di"))
+    pick_showcase(teacher, "ann", "cy")
+    expect teacher.post("/nights", "").status() == 409
+
+    for student in [ann, bo] { submit(student, idler) }
+    play_night(teacher)
+    expect draw_of(teacher, 1) == "ann-bo" and picked(teacher) == "ann and cy"
+
+    for student in [cy, di] { submit(student, idler) }
+    play_night(teacher)
+    expect draw_of(teacher, 2) == "ann-cy bo-di" and picked(teacher) is none
+  })
+}
+
+test "a showcase waits for as long as it would cause a needless rematch" with scenarios {
+  // Only Ann and Bo have met, and either pick would have them meet again.
+  (one, other) = each(("ann", "bo"), ("cy", "di"))
+  with_server(() => {
+    play_night(class_of(["ann", "bo"]))
+    teacher = class_of(["cy", "di"])
+    pick_showcase(teacher, one, other)
+    for night in 2..=3 {
+      play_night(teacher)
+      expect draw_of(teacher, night) != "ann-bo cy-di" and picked(teacher) == "{one} and {other}"
+    }
+
+    play_night(teacher)
+    expect draw_of(teacher, 4) == "ann-bo cy-di" and picked(teacher) is none
+  })
+}
+
+test "a showcase waits while one of the two takes their turn at the bye" with scenarios {
+  with_server(() => {
+    play_night(class_of(["ann", "zed"]))
+    withdraw(log_in("zed"))
+    teacher = class_of(["bo", "cy"])
+    pick_showcase(teacher, "ann", "bo")
+    play_night(teacher)
+    expect draw_of(teacher, 2) == "ann bo-cy" and picked(teacher) == "ann and bo"
+    play_night(teacher)
+    expect draw_of(teacher, 3) == "ann-bo cy" and picked(teacher) is none
+  })
+}
+
+test "the latest pick outlasts a crash, and so does its being used" with scenarios {
+  with_server(() => {
+    teacher = class_of(["ann", "bo", "cy", "di"])
+    pick_showcase(teacher, "ann", "bo")
+    pick_showcase(teacher, "ann", "cy")
+    kill()
+    start([])
+    expect picked(teacher) == "ann and cy"
+
+    play_night(teacher)
+    kill()
+    start([])
+    expect draw_of(teacher, 1) == "ann-cy bo-di" and picked(teacher) is none
+  })
+}
+
+test "a repeat under an idempotency key doesn't bring back a used showcase" with scenarios {
+  with_server(() => {
+    teacher = class_of(["ann", "bo"])
+    repeating = teacher.with_header("idempotency-key", "lesson")
+    pick_showcase(repeating, "ann", "bo")
+    play_night(teacher)
+    pick_showcase(repeating, "ann", "bo")
+    expect picked(teacher) is none
+  })
+}
+
+test "whatever fails, a showcase is either still waiting or drawn" with scenarios {
+  set_time_limit(5m)
+  with_server(() => {
+    teacher = class_of(["ann", "bo", "cy", "di"])
+    pick_showcase(teacher, "ann", "di")
+    simulate(() => {
+      _ = teacher.post("/nights", "")
+      wait(3s)
+    })
+
+    if teacher.get("/nights").int_at("nights.size") == 0 {
+      expect picked(teacher) == "ann and di"
+    } else {
+      expect draw_of(teacher, 1) == "ann-di bo-cy" and picked(teacher) is none
+    }
+  })
+}
+
+test "a pick that's made as a night starts is used then, or kept for the next" with scenarios {
+  set_time_limit(5m)
+  with_server(() => {
+    teacher = class_of(["ann", "bo", "cy", "di"])
+    pick_showcase(teacher, "ann", "bo")
+    body = body_of([id_of(teacher, "ann"), id_of(teacher, "cy")])
+    statuses = simulate(only: [], () => tasks.map_index(2, task => match task {
+      0 => teacher.post("/nights", "").status()
+      else => teacher.put("/showcase", body).status()
+    }))
+
+    expect statuses == [201, 200]
+    expect (draw_of(teacher, 1) == "ann-cy bo-di" and picked(teacher) is none)
+      or (draw_of(teacher, 1) == "ann-bo cy-di" and picked(teacher) == "ann and cy")
+  })
+}
+
+test "a student who is removed as they're picked is left in no showcase" with scenarios {
+  set_time_limit(5m)
+  with_server(() => {
+    teacher = class_of(["ann", "bo"])
+    (ann, bo) = (id_of(teacher, "ann"), id_of(teacher, "bo"))
+    statuses = simulate(only: [], () => tasks.map_index(2, task => match task {
+      0 => teacher.delete("/students/{bo}").status()
+      else => teacher.put("/showcase", body_of([ann, bo])).status()
+    }))
+
+    expect statuses is [204, 200 | 404] and picked(teacher) is none
+  })
+}
+
+test "a student is sent the same whether or not a showcase is waiting" with scenarios {
+  with_server(() => {
+    (ann, teacher) = (enter("ann", idler), class_of(["bo", "cy"]))
+    play_night(teacher)
+    paths = ["/showcase", "/standings", "/program", "/results", "/results/1"]
+    sent = paths.map(path => ann.get(path).body)
+    pick_showcase(teacher, "ann", "bo")
+    expect paths.map(path => ann.get(path).body) == sent
   })
 }
