@@ -28,6 +28,11 @@ pub data Match { students: [Text; 2], seed: Int, progress: Progress }
 
 pub fn Match.student(self, seat: Seat) -> Str { @students[Int(seat)] }
 
+pub fn Match.is_between(self, one: Str, other: Str) -> Bool {
+  [first, second] = @students
+  (first == one and second == other) or (first == other and second == one)
+}
+
 pub data MatchIndexes {
   seats: store.Index<(Text, Int)>,      // a student and a night
   meetings: store.Index<(Text, Text)>,  // a student and their opponent

@@ -51,7 +51,7 @@ pub State is saved_state.Stored {
 
   fn rules(before: State, after: State, edit tx: Tx) {
     // A new table won't compile until it's listed here.
-    State { students, programs, nights, matches, entries, practices, showcase: _ } = after
+    State { students, programs, nights, matches, entries, practices, showcase } = after
 
     is_own_seat = students.all_changes(before.students, (id, _, student) => {
       if student is none { tx.role >= teacher_role } else { id == tx.user_id }
@@ -148,7 +148,40 @@ pub State is saved_state.Stored {
 
     kept_is_practice_apart = tx.keeps_rule("practising changes nothing else", is_practice_apart)
     proved require kept_is_practice_apart
+
+    // Starting an extra night doesn't count as the teacher's changing the showcase.
+    may_change = tx.role >= teacher_role and nights.all_changes(before.nights, (_, _, _) => false)
+    is_showcase_kept = if draws_showcase(before, after) {
+      showcase is none
+    } else {
+      showcase == before.showcase or may_change
+    }
+
+    kept_is_showcase_kept = tx.keeps_rule(
+      "a showcase ends when its match is drawn, and otherwise only the teacher changes it",
+      is_showcase_kept,
+    )
+    proved require kept_is_showcase_kept
+
+    kept_is_showcase_enrolled = tx.keeps_rule(
+      "a showcase's students are in the class",
+      after.is_showcase_enrolled() or not before.is_showcase_enrolled(),
+    )
+    proved require kept_is_showcase_enrolled
   }
+}
+
+// Whether a change adds a match between the two students who were waiting for one.
+fn draws_showcase(before: State, after: State) -> Bool {
+  picked = before.showcase else return false
+  not after.matches.all_changes(before.matches, (_, was, now) => {
+    not (was is none and now is some(row) and row.is_between(picked.one, picked.other))
+  })
+}
+
+fn State.is_showcase_enrolled(self) -> Bool {
+  picked = @showcase else return true
+  @students.has(picked.one) and @students.has(picked.other)
 }
 
 fn has_same_tournament(before: State, after: State) -> Bool {

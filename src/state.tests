@@ -13,13 +13,20 @@ fn is_allowed_between_nights(make_edit: fn(edit State)) -> Bool {
 }
 
 fn is_allowed_after(second_match: Match, user_id: Str, make_edit: fn(edit State)) -> Bool {
-  var before = State {}
-  for name in ["ann", "bo"] { enroll(edit before, name) }
-  before.programs.put("ann", program_of("ann"))
-  practise(edit before, "bo", 1)
-  draw(edit before, 1, played)
-  draw(edit before, 2, second_match)
+  is_allowed_in(class_with(second_match), user_id, make_edit)
+}
 
+fn class_with(second_match: Match) -> State {
+  var class = State {}
+  for name in ["ann", "bo"] { enroll(edit class, name) }
+  class.programs.put("ann", program_of("ann"))
+  practise(edit class, "bo", 1)
+  draw(edit class, 1, played)
+  draw(edit class, 2, second_match)
+  class
+}
+
+fn is_allowed_in(before: State, user_id: Str, make_edit: fn(edit State)) -> Bool {
   role = if user_id == "teacher" { teacher_role } else { 0 }
   var after = copy before, tx = saved_state.fake_tx(user_id, Moment.epoch(), role)
   make_edit(edit after)
@@ -149,7 +156,7 @@ test "only someone in the class has practices" {
 }
 
 test "practising changes nothing else" {
-  (touched, practises) = (each(0..6), each(false, true))
+  (touched, practises) = (each(0..5), each(false, true))
   before = if touched == 3 { unplayed } else { played }
   expect practises != is_allowed_after(before, "bo", state => {
     if practises { practise(edit state, "bo", 2) }
@@ -158,8 +165,60 @@ test "practising changes nothing else" {
       1 => state.programs.put("bo", program_of("bo"))
       2 => draw(edit state, 3, none, bye: "ann")
       3 => state.matches.put((2, 0), played)
-      4 => state.showcase = Showcase("ann", "bo")
       else => state.entries.put((2, "bo"), program_of("bo"))
     }
+  })
+}
+
+// Nobody else may change the showcase at all, so this enrolls the teacher.
+test "practising doesn't change the showcase" {
+  practises = each(false, true)
+  var class = class_with(played)
+  enroll(edit class, "teacher")
+  expect practises != is_allowed_in(class, "teacher", state => {
+    if practises { practise(edit state, "teacher", 1) }
+    state.showcase = Showcase("ann", "bo")
+  })
+}
+
+fn class_awaiting(showcase: Showcase, second_match: Match = played) -> State {
+  var class = class_with(second_match)
+  enroll(edit class, "cy")
+  class.showcase = showcase
+  class
+}
+
+test "a showcase ends when its match is drawn, and not on any other night" {
+  (rival, user_id, is_ended) = (each("bo", "cy"), each("", "teacher"), each(false, true))
+  class = class_awaiting(each(Showcase("ann", rival), Showcase(rival, "ann")))
+  expect (is_ended == (rival == "bo")) == is_allowed_in(class, user_id, state => {
+    draw(edit state, 3, unplayed)
+    if is_ended { state.showcase = none }
+  })
+}
+
+test "scoring an earlier match between the two leaves their showcase waiting" {
+  is_ended = each(false, true)
+  expect is_ended != is_allowed_in(class_awaiting(Showcase("ann", "bo"), unplayed), "", state => {
+    state.matches.put((2, 0), played)
+    if is_ended { state.showcase = none }
+  })
+}
+
+test "only the teacher picks, replaces or cancels a showcase" {
+  (class, user_id) = (class_awaiting(Showcase("ann", "cy")), each("teacher", "ann", ""))
+  may = user_id == "teacher"
+  expect may == is_allowed(user_id, state => state.showcase = Showcase("ann", "bo"))
+  expect may == is_allowed_in(class, user_id, state => state.showcase = Showcase("ann", "bo"))
+  expect may == is_allowed_in(class, user_id, state => state.showcase = none)
+}
+
+test "a showcase's students are in the class" {
+  showcase = each(Showcase("ann", "cy"), Showcase("cy", "ann"))
+  expect not is_allowed("teacher", state => state.showcase = showcase)
+  expect not is_allowed_in(class_awaiting(showcase), "teacher", state => remove(edit state, "cy"))
+  expect is_allowed_in(class_awaiting(showcase), "teacher", state => {
+    remove(edit state, "cy")
+    state.showcase = none
   })
 }
