@@ -28,7 +28,7 @@ pub data Match { students: [Text; 2], seed: Int, progress: Progress }
 
 pub fn Match.student(self, seat: Seat) -> Str { @students[Int(seat)] }
 
-pub fn Match.is_between(self, one: Str, other: Str) -> Bool {
+spec fn Match.is_between(self, one: Str, other: Str) -> Bool {
   [first, second] = @students
   (first == one and second == other) or (first == other and second == one)
 }
@@ -48,6 +48,14 @@ pub spec fn have_met(matches: Matches, one: Str, other: Str) -> Bool {
     matches.row(key) is some(row)
       and ((row.students[0] == one and row.students[1] == other)
         or (row.students[0] == other and row.students[1] == one))
+  }
+}
+
+pub spec fn adds_match(before: Matches, after: Matches, students: [Text; 2]) -> Bool {
+  any key: MatchKey {
+    before.row(key) is none
+      and after.row(key) is some(row)
+      and row.is_between(students[0], students[1])
   }
 }
 

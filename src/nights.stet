@@ -11,7 +11,7 @@ import server/jobs
 import server/saved_state { Tx }
 import server/verbs { Verbs }
 import ./access
-import ./history { Match, MatchKey, Matches, Night, have_met }
+import ./history { Match, MatchKey, Matches, Night, adds_match, have_met }
 import ./language { latest_edition }
 import ./pairing { Entrant, Id, Pairing }
 import ./standings
@@ -89,6 +89,14 @@ fn draw_night(edit state: State, night: Int, students: [Text], now: Moment) {
         not have_met(old state.matches, row.students[0], row.students[1])
       }
     }
+  }
+
+  // The showcase is gone if its match was drawn, and otherwise it stays.
+  claim if (old state).showcase is some(picked)
+      and adds_match(old state.matches, state.matches, picked.students()) {
+    state.showcase is none
+  } else {
+    state.showcase == (old state).showcase
   }
 
   showcase = showcase_among(state, students)

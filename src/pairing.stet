@@ -62,8 +62,25 @@ pub spec fn Pairing.has_no_rematch(self, entrants: [Entrant]) -> Bool {
   every pair in @pairs { are_strangers(entrants, pair.0, pair.1) }
 }
 
+spec fn Pairing.is_fresh_for(self, entrants: [Entrant]) -> Bool {
+  @seats_everyone(entrants.size) and @has_no_rematch(entrants)
+}
+
+// It has no rematch, and no other such pairing gives the bye to someone who has played more.
+spec fn Pairing.is_fair_to(self, entrants: [Entrant]) -> Bool {
+  @is_fresh_for(entrants) and every other: Pairing {
+    if other.is_fresh_for(entrants) and other.bye is some(id) and @bye is some(resting) {
+      entrants[id].matches_since_bye <= entrants[resting].matches_since_bye
+    }
+  }
+}
+
 spec fn is_owed_bye_before(one: Entrant, other: Entrant) -> Bool {
   not one.is_new and (other.is_new or one.matches_since_bye > other.matches_since_bye)
+}
+
+spec fn has_played_more(one: Entrant, other: Entrant) -> Bool {
+  not one.is_new and one.matches_since_bye > other.matches_since_bye
 }
 
 // The graph library says that its matching leaves nobody out whenever that's possible, but has no
@@ -123,14 +140,38 @@ pub fn pair(entrants: [Entrant]) -> Pairing {
 // Has the showcase's two students meet, and pairs the rest as usual. But if that would cost anyone
 // a needless rematch or a bye out of turn (NOTES.md's rules 3 and 9), it ignores the showcase.
 pub fn pair_around(entrants: [Entrant], showcase: (Id, Id)) -> Pairing {
-  require entrants.all(entrant => entrant.meetings.size == entrants.size)
-  require showcase.0 != showcase.1, showcase.0 < entrants.size, showcase.1 < entrants.size
+  claim result.seats_everyone(entrants.size)
 
-  rest = ranking(entrants).filter(id => id != showcase.0 and id != showcase.1)
-  var wanted = pair_off(entrants, rest)
-  wanted.pairs.push(showcase)
+  // A showcase causes no rematch if any pairing at all, with it or without, has none.
+  claim if matching_is_exact() and histories_agree(entrants) {
+    every other: Pairing {
+      if other.seats_everyone(entrants.size) and other.has_no_rematch(entrants) {
+        result.has_no_rematch(entrants)
+      }
+    }
+  }
 
-  usual = pair(entrants)
+  // Nor does it give someone the bye, if such a pairing gives it to one who has played more.
+  claim if matching_is_exact() and histories_agree(entrants) and result.bye is some(resting) {
+    every other: Pairing {
+      if other.seats_everyone(entrants.size) and other.has_no_rematch(entrants) {
+        other.bye is some(id) and not has_played_more(entrants[id], entrants[resting])
+      }
+    }
+  }
+
+  // The two meet if they can fairly, and if they don't, it's as though there were no showcase.
+  claim if matching_is_exact()
+      and histories_agree(entrants)
+      and every entrant in entrants { not entrant.is_new or entrant.matches_since_bye == 0 } {
+    every other: Pairing {
+      if other.is_fair_to(entrants) and other.pairs.has(showcase) { result.pairs.has(showcase) }
+    }
+  }
+
+  claim result.pairs.has(showcase) or result == pair(entrants)
+
+  (wanted, usual) = (pair_with(entrants, showcase), pair(entrants))
   is_needless_rematch = wanted.has_rematch(entrants) and not usual.has_rematch(entrants)
   is_bye_out_of_turn = wanted.bye is some(resting)
     and usual.bye is some(due)
@@ -139,11 +180,53 @@ pub fn pair_around(entrants: [Entrant], showcase: (Id, Id)) -> Pairing {
   if is_needless_rematch or is_bye_out_of_turn { usual } else { wanted }
 }
 
+// Pairs these two with each other, whatever that costs the rest.
+fn pair_with(entrants: [Entrant], two: (Id, Id)) -> Pairing {
+  require two.0 != two.1, two.0 < entrants.size, two.1 < entrants.size
+
+  claim result.seats_everyone(entrants.size) and result.pairs.has(two)
+
+  // It does as well as any pairing of these two that has no rematch.
+  claim if matching_is_exact() and histories_agree(entrants) {
+    every other: Pairing {
+      if other.is_fresh_for(entrants) and other.pairs.has(two) {
+        result.has_no_rematch(entrants)
+          and if other.bye is some(id) and result.bye is some(resting) {
+            not is_owed_bye_before(entrants[id], entrants[resting])
+          }
+      }
+    }
+  }
+
+  var rest = ranking(entrants)
+  first = rest.find(two.0) else panic("every entrant is ranked")
+  second = rest.find(two.1) else panic("every entrant is ranked")
+  (low, high) = (min(first, second), max(first, second))
+  spec ranked = rest
+  _ = rest.remove(high)
+  _ = rest.remove(low)
+  prove every other: Pairing {
+    if other.is_fresh_for(entrants) and other.pairs.has(two) {
+      can_pair_afresh(entrants, rest) and if other.bye is some(id) { can_rest(entrants, rest, id) }
+    }
+  } by {
+    without_a_pair(other, entrants, ranked, low, high)
+  }
+
+  var pairing = pair_off(entrants, rest)
+  pairing.pairs.push(two)
+  pairing
+}
+
 fn Pairing.has_rematch(self, entrants: [Entrant]) -> Bool {
   @pairs.any(((one, other)) => entrants[one].meetings[other] > 0)
 }
 
 fn ranking(entrants: [Entrant]) -> List<Id> {
+  claim result.size == entrants.size
+  claim every id in result { id < entrants.size }
+  claim every id in 0..entrants.size { result.count(other => other == id) == 1 }
+
   var ids: List<Id> = List.filled_by(entrants.size, id => id)
   ids.sort_with((one, other) => entrants[one].outranks(entrants[other]))
   ids
@@ -151,7 +234,24 @@ fn ranking(entrants: [Entrant]) -> List<Id> {
 
 // Settles the bye and the pairs among just these entrants.
 fn pair_off(entrants: [Entrant], ranked: [Id]) -> Pairing {
+  proved require every id in ranked { id < entrants.size }
+
   spec can_avoid = is_in_reach(entrants, ranked)
+  claim every id in 0..entrants.size { result.seats_for(id) == ranked.count(other => other == id) }
+  claim result.pairs.size == ranked.size / 2
+  claim every pair in result.pairs { pair.0 < entrants.size and pair.1 < entrants.size }
+  claim if result.bye is some(id) {
+    id < entrants.size and ranked.size % 2 == 1
+  } else {
+    ranked.size % 2 == 0
+  }
+
+  claim if can_avoid { result.has_no_rematch(entrants) }
+  claim if can_avoid and result.bye is some(resting) {
+    every id in 0..entrants.size {
+      if can_rest(entrants, ranked, id) { not is_owed_bye_before(entrants[id], entrants[resting]) }
+    }
+  }
 
   var waiting = copy ranked, pairing = Pairing { pairs: [], bye: none }
   if waiting.size % 2 == 1 { pairing.bye = waiting.remove(choose_bye(entrants, waiting)) }
@@ -164,7 +264,8 @@ fn pair_off(entrants: [Entrant], ranked: [Id]) -> Pairing {
     }
 
     invariant every id in 0..entrants.size {
-      pairing.seats_for(id) + waiting.count(other => other == id) == 1
+      pairing.seats_for(id) + waiting.count(other => other == id)
+        == ranked.count(other => other == id)
     }
 
     (higher, lower) = choose_pair(entrants, waiting)

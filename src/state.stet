@@ -173,10 +173,13 @@ pub State is saved_state.Stored {
 
 // Whether a change adds a match between the two students who were waiting for one.
 fn draws_showcase(before: State, after: State) -> Bool {
+  claim result
+    == (before.showcase is some(waiting)
+      and history.adds_match(before.matches, after.matches, waiting.students()))
+
   picked = before.showcase else return false
-  not after.matches.all_changes(before.matches, (_, was, now) => {
-    not (was is none and now is some(row) and row.is_between(picked.one, picked.other))
-  })
+  meetings = after.matches.all_with_key(it => it.meetings, (picked.one, picked.other))
+  meetings.keys().any(key => not before.matches.has(key))
 }
 
 fn State.is_showcase_enrolled(self) -> Bool {

@@ -64,6 +64,24 @@ fn expect_count(api: web.Client, path: Url, list: Str, count: Int) {
   if reply.at(list).items().count() != count { panic("a reply has the wrong number of {list}") }
 }
 
+data Student { id: Text, name: Text, opponent: Text? }
+data Students is Json { students: List<Student> }
+
+// Picks the first and the last student by name.
+fn pick_showcase(teacher: web.Client) {
+  class = teacher.get_json<Students>("/students").students
+  ids: List<Text> = [class[0].id, class[class_size - 1].id]
+  _ = teacher.request("/showcase", web.Request {
+    method: "PUT",
+    body: :bytes("application/json", json.object().put("students", ids).finish()),
+  })
+}
+
+fn expect_showcase_drawn(teacher: web.Client) {
+  class = teacher.get_json<Students>("/nights/1").students
+  if class[0].opponent != class[class_size - 1].name { panic("the showcase wasn't drawn") }
+}
+
 const forager: [u8] = embed "../examples/forager.txt"
 const largest: Url = "/practice?opponent=saved&matches=20"
 
@@ -121,6 +139,7 @@ fn main() {
     })
   }
 
+  pick_showcase(teacher)
   began = Clock.monotonic()
   _ = teacher.post("/nights", :empty)
   _ = tasks.sleep(500ms)
@@ -130,6 +149,7 @@ fn main() {
   Console.print("The night took {Clock.monotonic() - began}.")
 
   expect_count(teacher, "/nights/1", "students", class_size)
+  expect_showcase_drawn(teacher)
   expect_count(students[0], "/results/1/games/1", "turns", 100)
   expect_count(students[0], "/results/1/games/2/turns/100/robots/3", "steps", 2_000)
 

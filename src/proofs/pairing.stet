@@ -189,6 +189,11 @@ spec fn Pairing.partner_in(self, waiting: [Id], place: Int) -> Int {
   if partner is some(id) { waiting.find(id) else -1 } else { waiting.size }
 }
 
+spec fn Pairing.partners_in(self, waiting: [Id]) -> Partners {
+  count = waiting.size + waiting.size % 2
+  Partners { places: range_list(0, count).map(place => @partner_in(waiting, place)) }
+}
+
 proof fn is_found_there(ids: [Id], place: Int, id: Int) {
   require 0 <= place < ids.size, ids[place] == id, ids.count(other => other == id) == 1
 
@@ -219,13 +224,12 @@ proof fn at_the_start(pairing: Pairing, entrants: [Entrant], waiting: [Id]) {
   require waiting.size == entrants.size, every id in waiting { id < entrants.size }
   require every id in 0..entrants.size { waiting.count(other => other == id) == 1 }
 
+  claim pairing.partners_in(waiting).are_fresh(entrants, waiting)
   claim can_pair_afresh(entrants, waiting)
   claim if pairing.bye is some(id) { can_rest(entrants, waiting, id) }
 
   spec count = waiting.size + waiting.size % 2
-  spec partners = Partners {
-    places: range_list(0, count).map(place => pairing.partner_in(waiting, place)),
-  }
+  spec partners = pairing.partners_in(waiting)
 
   prove every at, id in waiting { waiting.find(id) == at } by { is_found_there(waiting, at, id) }
   prove every place in 0..count {
@@ -239,4 +243,49 @@ proof fn at_the_start(pairing: Pairing, entrants: [Entrant], waiting: [Id]) {
   } by {
     partners_are_mutual(pairing, entrants, waiting, place)
   }
+}
+
+proof fn the_rest_are_fresh(
+  partners: Partners,
+  entrants: [Entrant],
+  waiting: [Id],
+  low: Int,
+  high: Int,
+) {
+  require partners.are_fresh(entrants, waiting)
+  require 0 <= low < high < waiting.size, partners.of(low) == high
+
+  spec count = waiting.size + waiting.size % 2
+  spec rest = waiting.without(high).without(low)
+  claim can_pair_afresh(entrants, rest)
+  claim if waiting.size % 2 == 1 and waiting.get(partners.of(waiting.size)) is some(id) {
+    can_rest(entrants, rest, id)
+  }
+
+  the_rest_pair_off(partners, count, low, high)
+  prove partners.without(count, low, high).are_fresh(entrants, rest)
+}
+
+// If one pair is taken out of a pairing with no rematch, the rest can keep their pairs and the bye.
+proof fn without_a_pair(pairing: Pairing, entrants: [Entrant], waiting: [Id], low: Int, high: Int) {
+  require pairing.is_fresh_for(entrants), 0 <= low < high < waiting.size
+  require waiting.size == entrants.size, every id in waiting { id < entrants.size }
+  require every id in 0..entrants.size { waiting.count(other => other == id) == 1 }
+  require pairing.has_pair(waiting[low], waiting[high])
+
+  spec rest = waiting.without(high).without(low)
+  claim can_pair_afresh(entrants, rest)
+  claim if pairing.bye is some(id) { can_rest(entrants, rest, id) }
+
+  spec partners = pairing.partners_in(waiting)
+  at_the_start(pairing, entrants, waiting)
+  has_one_place(pairing, waiting[low])
+  is_found_there(waiting, high, waiting[high])
+  prove pairing.opponent_of(waiting[low]) == waiting[high]
+  prove partners.of(low) == high by { unfold pairing.partner_in(waiting, low) }
+  prove if pairing.bye is some(id) { waiting.get(partners.of(waiting.size)) == id } by {
+    unfold pairing.partner_in(waiting, waiting.size)
+  }
+
+  the_rest_are_fresh(partners, entrants, waiting, low, high)
 }
