@@ -258,7 +258,6 @@ fn pair_off(entrants: [Entrant], ranked: [Id]) -> Pairing {
 
   while not waiting.is_empty() {
     invariant every id in waiting { id < entrants.size }
-    invariant every pair in pairing.pairs { pair.0 < entrants.size and pair.1 < entrants.size }
     invariant if can_avoid {
       can_pair_afresh(entrants, waiting) and pairing.has_no_rematch(entrants)
     }

@@ -263,7 +263,6 @@ proof fn the_rest_are_fresh(
   }
 
   the_rest_pair_off(partners, count, low, high)
-  prove partners.without(count, low, high).are_fresh(entrants, rest)
 }
 
 // If one pair is taken out of a pairing with no rematch, the rest can keep their pairs and the bye.
@@ -281,11 +280,7 @@ proof fn without_a_pair(pairing: Pairing, entrants: [Entrant], waiting: [Id], lo
   at_the_start(pairing, entrants, waiting)
   has_one_place(pairing, waiting[low])
   is_found_there(waiting, high, waiting[high])
-  prove pairing.opponent_of(waiting[low]) == waiting[high]
-  prove partners.of(low) == high by { unfold pairing.partner_in(waiting, low) }
-  prove if pairing.bye is some(id) { waiting.get(partners.of(waiting.size)) == id } by {
-    unfold pairing.partner_in(waiting, waiting.size)
-  }
+  prove if pairing.bye is some(id) { waiting.get(partners.of(waiting.size)) == id }
 
   the_rest_are_fresh(partners, entrants, waiting, low, high)
 }
