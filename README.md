@@ -4,7 +4,8 @@ An HTTP service that runs a nightly tournament for one class. Each student write
 rules for a team of three berry-gathering robots. At two each morning the service checks the
 programs, pairs students with similar records and plays the matches. Students get replays that show
 which rule fired, and the teacher sees the rules that never ran. Students can also
-[practise](#practising) at any time.
+[practise](#practising) at any time, and the teacher can
+[pick a match to show in class](#picking-a-match-to-show-in-class).
 
 ## Running it
 
@@ -51,6 +52,7 @@ This joins two students, gives each [a program](examples/forager.txt), and plays
 | | `GET /students/:id/practice`, `GET /students/:id/practice/…` | A student's practices, as above |
 | | `GET /nights`, `GET /nights/:night` | The nights, and each student's rules that never ran |
 | | `POST /nights` | Plays an extra night now |
+| | `PUT /showcase`, `GET /showcase`, `DELETE /showcase` | Picks two students to meet, shows the pick, or cancels it |
 
 `GET /results` and `GET /nights` come in pages: pass a reply's `next` as `?from=`.
 
@@ -111,6 +113,32 @@ memory and again on disk. Start each new course on new data, by setting `DATA` t
 **Practices take a fixed amount of room.** One takes at most about 40 KB of memory and 30 KB of
 disk, so a full class's 2,000 take about 80 MB and 60 MB. Allow several times that on disk, where
 older ones stay until the server tidies its files. Removing a student deletes their practices.
+
+### Picking a match to show in class
+
+A replay makes a good lesson when the two programs take different approaches, so you can ask for
+that match, as the showcase. With `$url` and `$teacher` as above:
+
+    curl -s $url/students -H "$teacher"    # Set $one and $other to two of these ids.
+    curl -s -X PUT $url/showcase --json '{"students": ["'$one'", "'$other'"]}' -H "$teacher"
+
+    curl -s -X POST $url/nights -H "$teacher"; sleep 2    # Or wait for the night at two.
+    curl -s $url/showcase -H "$teacher"                   # This is 404 once they've been drawn.
+    curl -s $url/students/$one/results/2/games/1 -H "$teacher"    # The replay, if that was night 2
+
+The two meet on the next night that's drawn, and the bye and the other pairs are settled among the
+rest. It's an ordinary match that counts, and students can't see that you picked it. There's one
+showcase at a time, so a new pick replaces it. `DELETE /showcase` cancels it, and so does removing
+either student. Anything but two different ids gets 400, and an id that isn't a student's gets 404.
+
+**A showcase may have to wait** for a later night. `GET /showcase` then still has it, and the night
+is drawn as though there were none. That happens if:
+- One of the two has no program in.
+- It would cause a rematch, theirs or anyone else's, and the class could be paired with none. **So
+  pick two who haven't met,** or they'll wait until a rematch can't be avoided. For two who have,
+  you can show their earlier match.
+- It would give someone the bye out of turn, ahead of a student who has played more matches since
+  their own, as when one of your two is due the bye.
 
 ## The game
 
@@ -214,6 +242,9 @@ say that drawing a night or saving a score never crashes, which is only tested.
 - Supposing the same, nobody gets the bye ahead of an entrant who has played more matches since
   their own, if that entrant's bye would leave the night with no rematch. This covers the choice.
   Counting those matches, telling who has never played, and saving the choice are only tested.
+- Both of those hold with a showcase too. Supposing the same, its two are paired if some pairing
+  has them meet with no rematch and no bye out of turn. If they aren't paired, the choice is the one
+  that's made with no showcase. Finding the two among the night's entrants is only tested.
 - No route or job breaks these rules, which are also checked at every change:
   - Each program is entered in a new night as it stands, and gets one match or the bye.
   - No night is drawn until every earlier match has its score.
@@ -223,9 +254,12 @@ say that drawing a night or saving a score never crashes, which is only tested.
   - Students enroll themselves, and only the teacher removes them.
   - Only someone in the class has a program, so a removed student is entered in no more nights.
   - Only its student changes a program, unless the teacher removes them from the class.
-  - A change that saves a practice changes no student, program, night, entry or match.
+  - A change that saves a practice changes no student, program, night, entry, match or showcase.
   - Only its student adds a practice. It never changes, and stays until they have the one that's
     numbered 20 higher, or are removed. A removed student has no practices left.
+  - The change that draws a showcase's match ends the showcase, and any other night leaves it as it
+    is. Apart from that, only the teacher changes it.
+  - Both of a showcase's students are in the class, so it can't outlast the removal of either.
 - Every match belongs to a night and has both its programs, in any data that this server wrote.
 
 ### Only checked as the server runs
@@ -238,6 +272,10 @@ say that drawing a night or saving a score never crashes, which is only tested.
 - That students get the nearest opponent by points a night, who gets the bye among equals or when a
   rematch can't be avoided, and the standings. Seasons of up to 18 nights, in which students join
   late, sit out and are removed, are compared with a plain model.
+- That a showcase goes ahead on a night that has to have a rematch, unless the bye would be out of
+  turn. This is compared with trying every pairing for up to eight students.
+- A showcase's replies and refusals, that students aren't shown it, that the rest are paired by
+  rank, and that it outlasts a crash or the removal of a third student.
 - How a program's text is read, what a robot senses, which free square it chooses, and making the
   field.
 - The count of a student's forfeits, the rules and sentences in a replay, and that the rules
