@@ -212,9 +212,9 @@ toward something that it can't see, or has no action after 20 passes through its
   for each line of its program, and a game stops after 100 turns. A match ends too, and could crash
   only in making its field or in counting its rules and forfeits, which are only tested.
 - A robot loses its turn for just the mistakes listed above. Otherwise it makes the notes and takes
-  the ending of the first rule that fits ([src/rulebook.stet](src/rulebook.stet)). This starts from
-  the program as it was read, and from what the robot senses. Of `move toward` and `move randomly`,
-  it says only that the robot waits or tries a free square.
+  the ending of the first rule that fits ([src/rulebook.stet](src/rulebook.stet)). `move toward` and
+  `move randomly` either wait or try a free square. Which they choose, how the program's text is
+  read, and what the robot senses are only tested.
 - Each robot decides by its own team's program, from the game as the turn began. Then they all
   move, pick, drop, chalk and score by rules that take no account of their order, and nothing else
   changes ([src/turn_rules.stet](src/turn_rules.stet)).
@@ -225,34 +225,39 @@ toward something that it can't see, or has no action after 20 passes through its
   from the west in one game and from the east in the other, on one field. Who was drawn first makes
   no difference to either total, and the win is filed under whoever has the larger. Adding up the
   standings, and the result that a reply shows, are only tested.
-- If two rivals' robots choose the same actions in a turn, then your robots' turns and your picture
-  of the field are the same against both, whatever the rivals' rules, numbers, chalk and forfeits.
-  This stops short of the replies that are built from those.
-- When a practice plays a match, the berries that it records are what its two programs deliver from
-  both sides of that numbered field, and its earlier matches keep their scores. That the programs
-  and the field are those that were asked for, and that a replay opens that match, are only tested.
+- Your robots' turns and your picture of the field depend on the actions that your rival's robots
+  choose, and not on the rules, numbers, chalk or forfeits behind them. That the server's replies
+  keep those secret is only tested.
+- A practice match's score is what its two programs deliver from both sides of its field, and later
+  matches don't change it. That the programs and the field are those that were asked for, and that
+  a replay opens that match, are only tested.
 - The `saved` opponent that's looked up for a student is their own saved program.
 
-### Proved of the saved data
-These take the store's tables and indexes on trust. They're about what a change saves, and don't
-say that drawing a night or saving a score never crashes, which is only tested.
+### Proved of the pairing
+**These suppose that the graph library finds a way to pair everyone whenever there is one,** and
+that the server reads its answer correctly. That's only tested, on graphs of up to 100.
 - A night has no rematch if the students with a program could be paired with none, given all the
-  saved matches. **This supposes that the graph library's matching pairs everyone whenever that's
-  possible.** The library doesn't prove that, so it's tested here on graphs of up to 100.
-- Supposing the same, nobody gets the bye ahead of an entrant who has played more matches since
-  their own, if that entrant's bye would leave the night with no rematch. This covers the choice.
-  Counting those matches, telling who has never played, and saving the choice are only tested.
-- Both of those hold with a showcase too. Supposing the same, its two are paired if some pairing
-  has them meet with no rematch and no bye out of turn. If they aren't paired, the choice is the one
-  that's made with no showcase. Finding the two among the night's entrants is only tested.
+  saved matches. That holds with a showcase too.
+- The next two are proved of the step that chooses the pairs, and not of the night that's saved.
+  It's only tested that this step is given the showcase and each student's count of matches, and
+  that its choice is the one that's saved.
+  - With or without a showcase, nobody gets the bye ahead of an entrant who has played more matches
+    since their own, if that entrant's bye would leave the night with no rematch.
+  - A showcase's two are paired if they can meet on a night with no rematch and no bye out of turn.
+    If they aren't paired, the pairs and the bye are as they'd be with no showcase.
+
+### Proved of the saved data
+These, and the rule about rematches above, take the store's tables and indexes on trust. They're
+about what a change saves. That drawing a night or saving a score never crashes is only tested.
 - No route or job breaks these rules, which are also checked at every change:
-  - Each program is entered in a new night as it stands, and gets one match or the bye.
+  - Each program is entered in a new night as it stands, and gets one match or the bye. That nobody
+    else is entered, such as a student who has withdrawn or been removed, is only tested.
   - No night is drawn until every earlier match has its score.
-  - A match is drawn with no score. A night, its entries and its pairs never change once drawn, and
-    nor does a score. The job that plays a match keeps that by checking, on every call, that it has
-    no score yet.
+  - Once a night is drawn, its pairs, its bye and each program that was entered stay as they are.
+  - A match is drawn with no score, and its score never changes once it's saved. The job that plays
+    a match keeps that by checking, on every call, that it has no score yet.
   - Students enroll themselves, and only the teacher removes them.
-  - Only someone in the class has a program, so a removed student is entered in no more nights.
+  - Only someone in the class has a program.
   - Only its student changes a program, unless the teacher removes them from the class.
   - A change that saves a practice changes no student, program, night, entry, match or showcase.
   - Only its student adds a practice. It never changes, and stays until they have the one that's
@@ -267,13 +272,15 @@ say that drawing a night or saving a score never crashes, which is only tested.
 - A replay ends with the score that was saved, or it isn't shown.
 
 ### Only tested
-- That a night has the fewest rematches when some can't be avoided. This is compared with trying
-  every pairing for up to ten students, and with a count made by algebra for up to 100.
+- That a night with no showcase has the fewest rematches when some can't be avoided. This is
+  compared with trying every pairing for up to ten students, and with a count made by algebra for up
+  to 100.
 - That students get the nearest opponent by points a night, who gets the bye among equals or when a
   rematch can't be avoided, and the standings. Seasons of up to 18 nights, in which students join
   late, sit out and are removed, are compared with a plain model.
 - That a showcase goes ahead on a night that has to have a rematch, unless the bye would be out of
-  turn. This is compared with trying every pairing for up to eight students.
+  turn. It may then add more rematches. This is compared with trying every pairing for up to eight
+  students.
 - A showcase's replies and refusals, that students aren't shown it, that the rest are paired by
   rank, and that it outlasts a crash or the removal of a third student.
 - How a program's text is read, what a robot senses, which free square it chooses, and making the
