@@ -53,3 +53,50 @@ of them, and README.md now says just what's proved.
 - A night leaves the showcase out of the pairing, though both of its students have entered.
 - A new night enters someone who has no program.
 - An entry is added to a night that's already drawn.
+
+## 2027-01-08, at 4bd9133
+**I found no bug.** I looked where the review above didn't. All of this ran on the built server,
+except the clock, which ran in a simulated scene.
+- **The rule language.** A separate model, written from README.md, agreed with 498,000 decisions of
+  830 random programs: the rules read and fired, the move, memory, chalk, `bumped` and what's
+  carried. So did their replays, scores, `never_ran` and `lost_turns`.
+- **Old data.** I built 15074b0, 577a761 and c79bba4, and upgraded their data both directly and a
+  version at a time, after kills and clean stops. Results, replays and practices stayed the same,
+  and a night that was cut short was finished in its own edition. Going back a version is refused
+  if it would lose a showcase.
+- **The clock.** 370 days in Berlin had one night each, across both changes of the clocks. Setting
+  the clock back over two o'clock played no second night. After a year forward or back and then the
+  right date, nights went on daily.
+- **The disk.** With no room left, writes get 507, and all that was accepted is there after a
+  restart. 37,500 saves of an 8 KB program left under 5 MB. A link to the data works. If the folder
+  is deleted or swapped while the server runs, writes get 503, though the first after a swap still
+  got 200 and wasn't in the new folder.
+- **Changes during work.** A removal, a logout, a new program and SIGTERM during a practice, and
+  eight removals and a kill during a night.
+- **Speed.** The slowest of 17 kinds of program took 4.2 seconds for 20 matches, where README.md says
+  about 3 and promises 10. On one core, 100 such students' night took 11 seconds with 20 of those
+  practices running, and saving a program meanwhile took at most 0.2.
+- **Long seasons.** In 90 nights of 4, 7, 12 and 21 students, meetings and byes were even to within
+  one, and no two met on two nights running.
+- README.md's commands as written, bad or missing settings, and a student taking the teacher's name.
+
+### For the owner to decide
+The seven above are still open. None of these breaks a written rule, but each could hurt someone.
+
+8. **A slip with curl replaces a working program with one that does nothing, and no problem is
+   listed.** Save the sample forager, and then send either of these to `PUT /program`:
+   - `-d @mine.txt`, in place of `--data-binary`. curl drops the line ends, so the sample is all one
+     comment. This is 6 above, but much easier to do. In a practice it lost 0 to 87, with nothing in
+     `problems`, `never_ran` or `lost_turns`.
+   - `--data-binary @mien.txt`, a file that isn't there. The curl that I used sends an empty body.
+
+   Both get 200 with `rule_count` 0, and that program plays every night until it's replaced. Should
+   a program with no rules be refused, or listed as a problem?
+9. **A rule that loses every turn can be reported as just `never_true`,** as NOTES.md allows. Enter
+   `if 6 / a > 1 then pick` and then `always wait`. The teacher's report has 600 forfeited turns, no
+   `problems`, and line 1 as `never_true`, like a harmless rule that didn't fit. Only a replay or a
+   practice says that it divides by zero.
+10. **An invisible character in a rule gives a message that a beginner can't act on.** `always wait`
+    followed by a zero-width space (U+200B), as text from a web page can have, can't be read. Its
+    message looks like `Expected set, mark, move, pick, drop, wait or again, but found "wait".`
+    The same character alone on a line counts as a space.
