@@ -2,7 +2,7 @@ import tasks
 import server/private_rows { Private }
 import server/scenarios { TestClient, day, kill, move_clock, start, wait }
 import ./classroom { enroll, enter, log_in, play_night, with_server, with_server_in }
-import ./samples { forager }
+import ./samples { forager, idler }
 import ./state { Submission }
 
 // Each row is a name, and then points, wins, draws, losses and byes.
@@ -29,7 +29,7 @@ test "a night is played at two in the class's time zone, by those who have a pro
 
 test "a server that was down for some nights plays one when it's back" with scenarios {
   with_server(() => {
-    (ann, _) = (enter("ann", ""), enter("bo", ""))
+    (ann, _) = (enter("ann", idler), enter("bo", idler))
     kill()
     move_clock(day * 3)
     start([])
@@ -50,7 +50,7 @@ test "a lone student plays no night, and only the teacher starts an extra one" w
 
 test "three students each meet the others and take a bye in three nights" with scenarios {
   with_server(() => {
-    (ann, _, _) = (enter("ann", forager), enter("bo", "always again"), enter("cy", ""))
+    (ann, _, _) = (enter("ann", forager), enter("bo", "always again"), enter("cy", idler))
     teacher = log_in("teacher")
     for _ in 0..3 { play_night(teacher) }
     expect table_of(ann) == ["ann 5 2 0 0 1", "bo 2 0 1 1 1", "cy 2 0 1 1 1"]
@@ -90,7 +90,7 @@ test "winners meet winners on the second night, and nobody meets twice" {
 test "whatever fails, a night's matches are each counted once" with scenarios {
   set_time_limit(5m)
   with_server(() => {
-    for name in ["ann", "bo", "cy", "di"] { _ = enter(name, "") }
+    for name in ["ann", "bo", "cy", "di"] { _ = enter(name, idler) }
     teacher = log_in("teacher").with_header("idempotency-key", "tonight")
     simulate(() => {
       _ = teacher.post("/nights", "")
@@ -106,7 +106,8 @@ test "whatever fails, a night's matches are each counted once" with scenarios {
 test "a night starts cleanly while students change their programs" with scenarios {
   set_time_limit(5m)
   with_server(() => {
-    (ann, _, cy, teacher) = (enter("ann", ""), enter("bo", ""), enter("cy", ""), log_in("teacher"))
+    (ann, _, cy, teacher) =
+      (enter("ann", idler), enter("bo", idler), enter("cy", idler), log_in("teacher"))
     statuses = simulate(only: [], () => tasks.map_index(3, task => match task {
       0 => teacher.post("/nights", "").status()
       1 => ann.put("/program", "always pick", :text).status()
@@ -124,7 +125,7 @@ test "a night starts cleanly while students change their programs" with scenario
 
 test "until its match is played, a night has no replay and can't be followed" with scenarios {
   with_server(() => {
-    (ann, _, teacher) = (enter("ann", forager), enter("bo", ""), log_in("teacher"))
+    (ann, _, teacher) = (enter("ann", forager), enter("bo", idler), log_in("teacher"))
     id = teacher.get("/students").text_at("students.0.id")
     replays = ["/results/1/games/1", "/results/1/games/2/turns/1/robots/1"]
 

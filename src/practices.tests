@@ -1,7 +1,7 @@
 import tasks
 import server/scenarios { Reply, TestClient, kill, start, wait }
 import ./classroom { enroll, enter, log_in, play_night, practise, submit, with_server, withdraw }
-import ./samples
+import ./samples { idler }
 
 const a_replay = "/matches/1/games/2"
 const a_decision = "/matches/1/games/2/turns/9/robots/3"
@@ -87,7 +87,7 @@ test "what isn't allowed is refused, and takes no number" with scenarios {
     expect practise(log_in("teacher"), sample).status() == 403
 
     expect practise(ann, sample, "field=9999&matches=1").int_at("practice") == 1
-    expect practise(ann, "", "field=9990").int_at("matches.9.field") == 9_999
+    expect practise(ann, idler, "field=9990").int_at("matches.9.field") == 9_999
   })
 }
 
@@ -99,12 +99,12 @@ test "a repeat gets the first report and takes no number, and little is kept for
     keyed = ann.with_header("idempotency-key", "first try")
     first = practise(keyed, source, query)
     withdraw(ann)
-    expect practise(ann, "", "matches=1").int_at("practice") == 2
+    expect practise(ann, idler, "matches=1").int_at("practice") == 2
 
     again = practise(keyed, source, query)
     expect again.status() == 201 and again.body == first.body
-    expect practise(keyed, "", query).text_at("error") == "key_reused"
-    expect practise(ann, "", "matches=1").int_at("practice") == 3
+    expect practise(keyed, idler, query).text_at("error") == "key_reused"
+    expect practise(ann, idler, "matches=1").int_at("practice") == 3
     expect scenarios.stored_rows("kit_keys_used").sum(row => row.value.size) < 1_000
   })
 }
@@ -118,7 +118,7 @@ test "the list has each practice's totals, newest first" with scenarios {
     ann = enroll("ann")
     expect ann.get("/practice").body == `{"practices":[]}`
 
-    _ = practise(ann, "", "opponent=idle&matches=2&field=5")
+    _ = practise(ann, idler, "opponent=idle&matches=2&field=5")
     scores = report_in(practise(ann, samples.forager, "matches=8")).matches.map(each => each.score)
     mine = scores.map(score => score.berries.sum())
     theirs = scores.map(score => score.opponent_berries.sum())
@@ -148,9 +148,9 @@ test "each student's newest 20 are kept through a power cut, and no number is re
     with scenarios {
   with_server(() => {
     (ann, bo) = (enroll("ann"), enroll("bo"))
-    for _ in 0..2 { _ = practise(bo, "", "matches=1") }
+    for _ in 0..2 { _ = practise(bo, idler, "matches=1") }
     for number in 1..=22 {
-      expect practise(ann, "", "matches=1").int_at("practice") == number
+      expect practise(ann, idler, "matches=1").int_at("practice") == number
     }
 
     scenarios.power_loss()
@@ -162,7 +162,7 @@ test "each student's newest 20 are kept through a power cut, and no number is re
       expect ann.get("/practice/{gone}").status() == 404
     }
 
-    expect practise(ann, "", "matches=1").int_at("practice") == 23
+    expect practise(ann, idler, "matches=1").int_at("practice") == 23
     expect scenarios.stored_rows("practices").size == 22
   })
 }
@@ -309,11 +309,11 @@ test "a report says just what can be counted from its replays" (
 test "standings, pairing and the bye are as if nobody had practised" with scenarios {
   set_time_limit(2m)
   with_server(() => {
-    (ann, zed, teacher) = (enter("ann", sample), enter("zed", ""), log_in("teacher"))
+    (ann, zed, teacher) = (enter("ann", sample), enter("zed", idler), log_in("teacher"))
     (bo, cy) = (enroll("bo"), enroll("cy"))
     play_night(teacher)
     withdraw(ann)
-    submit(bo, "")
+    submit(bo, idler)
     play_night(teacher)
 
     before = ["/standings", "/results", "/program"].map(path => copy bo.get(path).body)
@@ -322,7 +322,7 @@ test "standings, pairing and the bye are as if nobody had practised" with scenar
     expect ["/standings", "/results", "/program"].map(path => copy bo.get(path).body) == before
 
     withdraw(zed)
-    for student in [ann, cy] { submit(student, "") }
+    for student in [ann, cy] { submit(student, idler) }
     play_night(teacher)
     expect bo.get("/results/3").text_at("result") == "bye"
     expect ann.get("/results/3").text_at("opponent") == "cy"
@@ -347,7 +347,7 @@ test "a student who is removed as they practise leaves no practice behind" with 
     (ann, teacher) = (enroll("ann"), log_in("teacher"))
     id = teacher.get("/students").text_at("students.0.id")
     statuses = simulate(only: [], () => tasks.map_index(2, task => match task {
-      0 => practise(ann, "", "opponent=idle&matches=1").status()
+      0 => practise(ann, idler, "opponent=idle&matches=1").status()
       else => teacher.delete("/students/{id}").status()
     }))
 
@@ -361,17 +361,17 @@ test "practices that come at once, in the middle of a night, each get their own 
     with scenarios {
   set_time_limit(5m)
   with_server(() => {
-    (ann, bo, teacher) = (enter("ann", ""), enter("bo", ""), log_in("teacher"))
+    (ann, bo, teacher) = (enter("ann", idler), enter("bo", idler), log_in("teacher"))
     replies = simulate(only: [], () => tasks.map_index(4, task => match task {
-      0 | 1 => practise(ann, "# Try {task}", "opponent=idle&matches=1")
-      2 => practise(bo, "", "opponent=saved&matches=1")
+      0 | 1 => practise(ann, "{idler} # Try {task}", "opponent=idle&matches=1")
+      2 => practise(bo, idler, "opponent=saved&matches=1")
       else => teacher.post("/nights", "")
     }))
 
     expect replies.all(reply => reply.status() == 201) and replies[2].int_at("practice") == 1
     expect numbers_in(ann.get("/practice")) == [2, 1]
     for task, reply in replies[..2] {
-      expect reply.text_at("source") == "# Try {task}"
+      expect reply.text_at("source") == "{idler} # Try {task}"
       expect ann.get("/practice/{reply.int_at("practice")}").body == reply.body
     }
 
@@ -385,12 +385,12 @@ test "a practice that waits too long behind its student's own is refused, and no
   with_server(() => {
     (ann, bo) = (enroll("ann"), enroll("bo"))
     scenarios.set_disk_fault(:slow(6s))
-    replies = tasks.map([ann, ann, bo], student => practise(student, "", "matches=1"))
+    replies = tasks.map([ann, ann, bo], student => practise(student, idler, "matches=1"))
     scenarios.set_disk_fault(:ok)
 
     hers = replies[..2].sorted_by(reply => reply.status())
     expect hers.map(reply => reply.status()) == [201, 429] and replies[2].status() == 201
     expect hers[1].text_at("error") == "still_practising"
-    expect practise(ann, "", "matches=1").int_at("practice") == 2
+    expect practise(ann, idler, "matches=1").int_at("practice") == 2
   })
 }

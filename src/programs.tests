@@ -23,7 +23,7 @@ test "a program is saved with its problems, replaced and withdrawn" with scenari
 test "what's too long or isn't text is refused, and the last program stays" with scenarios {
   with_server(() => {
     ann = enroll("ann")
-    expect ann.put("/program", "#".repeat(8_000), :text).status() == 200
+    expect ann.put("/program", "always wait".pad_end(8_000, '#'), :text).status() == 200
     expect ann.put("/program", "always wait\n".repeat(100), :text).status() == 200
 
     expect ann.put("/program", "#".repeat(8_001), :text).status() == 413

@@ -1,7 +1,7 @@
 import server/scenarios { kill, start }
 import ./classroom { enter, log_in, play_night, with_server }
 import ./parser { parse }
-import ./samples { forager, wanderer }
+import ./samples { forager, idler, wanderer }
 
 test "each student's replays end with their score, whatever has changed since" with scenarios {
   set_time_limit(2m)
@@ -39,7 +39,7 @@ const counter = """
 
 test "a replay says which rules fired, and explains one decision" with scenarios {
   with_server(() => {
-    (ann, _) = (enter("ann", counter), enter("bo", ""))
+    (ann, _) = (enter("ann", counter), enter("bo", idler))
     play_night(log_in("teacher"))
 
     for number in 1..=2 {

@@ -1,6 +1,6 @@
 import server/scenarios { TestClient, day, wait }
 import ./classroom { enroll, enter, log_in, play_night, with_server }
-import ./samples { forager }
+import ./samples { forager, idler }
 
 const muddled = """
   # Bo's first try
@@ -48,13 +48,13 @@ test "both students see one result, for the programs as they were that night" wi
 
 test "a bye has no rules that never ran, and a night that's sat out isn't listed" with scenarios {
   with_server(() => {
-    (_, _, cy) = (enter("ann", ""), enter("bo", ""), enroll("cy"))
+    (_, _, cy) = (enter("ann", idler), enter("bo", idler), enroll("cy"))
     teacher = log_in("teacher")
     play_night(teacher)
     expect cy.get("/results").int_at("results.size") == 0 and cy.get("/results/1").status() == 404
 
     // Ann and Bo have met, so one of them takes the bye.
-    _ = cy.put("/program", "", :text)
+    _ = cy.put("/program", idler, :text)
     play_night(teacher)
     night = teacher.get("/nights/2")
     resting = if night.text_at("students.0.result") == "bye" { 0 } else { 1 }
@@ -66,7 +66,7 @@ test "a bye has no rules that never ran, and a night that's sat out isn't listed
 
 test "results come in pages, newest first, and outlast the opponent's removal" with scenarios {
   with_server(() => {
-    (ann, _, teacher) = (enter("ann", ""), enter("bo", ""), log_in("teacher"))
+    (ann, _, teacher) = (enter("ann", idler), enter("bo", idler), log_in("teacher"))
     for _ in 0..3 { play_night(teacher) }
     _ = teacher.delete("/students/{teacher.get("/students").text_at("students.1.id")}")
 

@@ -11,6 +11,8 @@ pub const forager = """
   always move randomly
   """
 
+pub const idler = "always wait"
+
 pub const wanderer = """
   if here is home and carrying > 0 then drop
   if carrying > 0 then move toward home

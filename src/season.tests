@@ -3,7 +3,7 @@
 import random
 import server/scenarios { TestClient, day, kill, start, wait }
 import ./classroom { ask_to_join, enroll, enter, log_in, play_night, submit, with_server, withdraw }
-import ./samples { forager, wanderer }
+import ./samples { forager, idler, wanderer }
 import ./tutte
 
 data Pupil {
@@ -121,7 +121,7 @@ fn review(edit class: List<Pupil>, report: scenarios.Reply) {
 
 // Someone joins, sits out, comes back or is removed.
 fn change_class(edit class: List<Pupil>, teacher: TestClient, edit rng: random.Rng, names: Size) {
-  (name, source) = ("student{rng.below(names)}", [forager, wanderer, ""][rng.below(3)])
+  (name, source) = ("student{rng.below(names)}", [forager, wanderer, idler][rng.below(3)])
   at = class.find_where(pupil => pupil.name == name) else return class.push(join(name, source))
   if rng.chance(0.1) {
     expect teacher.delete("/students/{class.remove(at).id}").status() == 204
@@ -169,16 +169,14 @@ test "a newcomer is spared the bye, though they're last and it would cause no re
     with scenarios {
   with_server(() => {
     teacher = log_in("teacher")
-    for name in ["ann", "bo", "cy", "di"] { _ = enter(name, "") }
+    for name in ["ann", "bo", "cy", "di"] { _ = enter(name, idler) }
     play_night(teacher)
 
-    eve = enter("eve", "")
+    eve = enter("eve", idler)
     play_night(teacher)
     expect eve.get("/results/2").text_at("result") == "drew"
   })
 }
-
-const idler = "always wait"
 
 // Plays that many nights with an odd number of entrants, and returns who had each bye.
 fn next_byes(teacher: TestClient, count: Size) -> List<Text> {

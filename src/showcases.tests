@@ -3,9 +3,7 @@ import server/scenarios { TestClient, anonymous, day, kill, start, wait }
 import ./classroom {
   enroll, enter, id_of, log_in, pick_showcase, play_night, submit, with_server, withdraw,
 }
-import ./samples { forager }
-
-const idler = "always wait"
+import ./samples { forager, idler }
 
 fn body_of(ids: List<Text>) -> Text { json.object().put("students", ids).finish() }
 
