@@ -1,5 +1,5 @@
 import server/scenarios { kill, start }
-import ./classroom { enroll, log_in, with_server }
+import ./classroom { enroll, enter, log_in, practise, with_server }
 
 test "a program is saved with its problems, replaced and withdrawn" with scenarios {
   with_server(() => {
@@ -83,5 +83,39 @@ test "a write keeps little whatever was sent, and its repeat changes nothing" (
     expect withdrawer.delete("/program").status() == 204
     expect ann.get("/program").text_at("source") == "always pick"
     expect kept_replies().size == 2 and kept_replies().all(size => size < 1_000)
+  })
+}
+
+const sample_file: [u8] = embed "../examples/forager.txt"
+const sample: Text = sample_file.utf8_lossy()
+
+fn is_refused_for_no_rules(reply: scenarios.Reply) -> Bool {
+  reply.status() == 400
+    and reply.text_at("error") == "no_rules"
+    and ["no rules were found", "--data-binary"].all(
+      part => reply.text_at("message").contains(part)
+    )
+}
+
+test "a body with no rules is refused, but one that can't be read is saved" with scenarios {
+  slips: List<Text> = [
+    "",
+    sample.replace("\n", ""),
+    sample.replace("\n", "\r"),
+    "  \n\u{200b}\n# soon",
+  ]
+  with_server(() => {
+    ann = enter("ann", sample)
+    for slip in slips {
+      expect is_refused_for_no_rules(ann.put("/program", slip, :text))
+      expect is_refused_for_no_rules(practise(ann, slip))
+    }
+
+    expect ann.get("/program").text_at("source") == sample
+    expect practise(ann, sample).int_at("practice") == 1
+
+    unreadable = ann.put("/program", "always fly", :text)
+    expect unreadable.status() == 200 and unreadable.int_at("rule_count") == 0
+    expect unreadable.int_at("problems.size") == 1
   })
 }
