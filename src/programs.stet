@@ -3,6 +3,7 @@ import error
 import json { Json }
 import server/http { Request, Response, SignedIn, Staff }
 import server/private_rows { Private }
+import server/saved_state
 import server/verbs { Verbs }
 import ./access { Viewer }
 import ./language { Program }
@@ -39,6 +40,11 @@ pub fn source_in(body: http.Body) -> Source {
 
 // The body is the program's text. One with problems is saved too, and the reply lists them.
 fn submit(caller: SignedIn<Text>, request: Request, body: http.Body) -> ProgramView {
+  // A body with no rules never replaces a saved program.
+  claim before saved_state.Database.write {
+    body.bytes.utf8() is some(text) and parser.parse(text).lines.size > 0
+  }
+
   source = source_in(body)
 
   // The write's own response is kept for a day under each idempotency key, so it's left empty. A

@@ -119,3 +119,32 @@ test "a body with no rules is refused, but one that can't be read is saved" with
     expect unreadable.int_at("problems.size") == 1
   })
 }
+
+table LineKind | text: Str                | is_rule: Bool {
+  empty        | ""                       | false
+  spaces       | " \t\u{b}\r"             | false
+  invisible    | "\u{feff}\u{a0}\u{200b}" | false
+  comment      | "\u{3000}# always pick"  | false
+  run_together | "# Mine\ralways pick"    | false
+  rule         | "always pick # Mine"     | true
+  typo         | "always fly"             | true
+}
+
+type FewLines = List<LineKind> where it.size <= 4
+
+test "a body is saved or played just when it has a rule, readable or not" (
+  lines: FewLines,
+  is_from_windows: Bool,
+) with scenarios {
+  body = lines.map(line => line.text).join(if is_from_windows { "\r\n" } else { "\n" })
+  has_rule = lines.any(line => line.is_rule)
+  with_server(() => {
+    ann = enter("ann", sample)
+    for reply in [ann.put("/program", body, :text), practise(ann, body, "matches=1")] {
+      expect is_refused_for_no_rules(reply) != has_rule
+    }
+
+    expect ann.get("/program").text_at("source") == if has_rule { body } else { sample }
+    expect ann.get("/practice").int_at("practices.size") == if has_rule { 1 } else { 0 }
+  })
+}
