@@ -28,6 +28,7 @@
 13. A showcase stays, even through a crash, until its match is drawn, the teacher replaces or cancels
     it, or one of the two is removed. It's never used for a second night.
 14. Only the teacher can see or change the showcase.
+15. A body with no rules never replaces my saved program.
 
 ## Other rules that a user would notice
 - One server is one class of at most 100 students, with one shared code. Removing a spare seat is
@@ -35,6 +36,8 @@
 - No night is ever deleted, and a new course starts on new data.
 - "Faulty" covers both a mistake while running and a line that can't be read. So a program with a
   typo is saved and plays, and only a robot that reaches the bad line loses its turn.
+- A body that's too long gets 413 even if it has no rules. An empty program that an earlier release
+  saved still shows, plays and replays.
 - A program plays every night until it's replaced or withdrawn. A night uses each program as it was
   when the night began, and isn't played if there are fewer than two.
 - If the server is down at two, it plays one night when it's back, however many it missed.

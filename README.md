@@ -54,6 +54,11 @@ This joins two students, gives each [a program](examples/forager.txt), and plays
 | | `POST /nights` | Plays an extra night now |
 | | `PUT /showcase`, `GET /showcase`, `DELETE /showcase` | Picks two students to meet, shows the pick, or cancels it |
 
+**Send a program with curl's `--data-binary` or `-T`, and never `-d`,** which takes out its line
+ends. A body that's empty, or has only blank lines and comments, gets 400 (`no_rules`) from
+`PUT /program` and `POST /practice`, and changes nothing. But lost line ends can still hide some
+rules behind a comment, with no problem listed, so check the `rule_count` when you save.
+
 `GET /results` and `GET /nights` come in pages: pass a reply's `next` as `?from=`.
 
 A game's replay shows a `rule` of more than 200 characters (code points) as its first 200 and "…".

@@ -5,13 +5,14 @@ import ./main
 
 pub fn with_server(scene: fn()) { with_server_in("UTC", scene) }
 
+pub const usual_settings: List<Text> = [
+  "CLASS_CODE=blackberry-jam",
+  "TEACHER_NAME=teacher",
+  "TEACHER_PASSWORD=teacher password",
+]
+
 pub fn with_server_in(time_zone: Str, scene: fn()) {
-  settings: List<Text> = [
-    "CLASS_CODE=blackberry-jam",
-    "TEACHER_NAME=teacher",
-    "TEACHER_PASSWORD=teacher password",
-    "TIME_ZONE={time_zone}",
-  ]
+  settings: List<Text> = usual_settings + ["TIME_ZONE={time_zone}"]
   scenarios.run(main.main, settings: settings, scene)
 }
 

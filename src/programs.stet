@@ -35,7 +35,16 @@ fn view_of(source: Str) -> ProgramView {
 
 pub fn source_in(body: http.Body) -> Source {
   text = body.bytes.utf8() else fail error.bad_request("a program has to be UTF-8 text")
-  Source.of(text) else fail error.new(413, "a program can have at most 100 lines and 8,000 bytes")
+  source =
+    Source.of(text) else fail error.new(413, "a program can have at most 100 lines and 8,000 bytes")
+  if parser.parse(source).lines.is_empty() {
+    fail error.bad_request(
+      "no rules were found; with curl, check the file's name and send it with --data-binary",
+      code: "no_rules",
+    )
+  }
+
+  source
 }
 
 // The body is the program's text. One with problems is saved too, and the reply lists them.

@@ -75,6 +75,11 @@ test "a write keeps little whatever was sent, and its repeat changes nothing" (
     submitter = ann.with_header("idempotency-key", "submit")
     withdrawer = ann.with_header("idempotency-key", "withdraw")
     first = submitter.put("/program", source, :text)
+    if source.cut('#').0.is_blank() {
+      expect is_refused_for_no_rules(first) and kept_replies().is_empty()
+      return
+    }
+
     expect first.text_at("source") == source and withdrawer.delete("/program").status() == 204
 
     _ = ann.put("/program", "always pick", :text)
