@@ -23,9 +23,12 @@ pub fn ask_to_join(name: Str, class_code: Str = "blackberry-jam") -> Reply {
 
 pub fn enroll(name: Str) -> TestClient { as_user(name).with_login(ask_to_join(name)) }
 
+pub fn ask_to_log_in(name: Str, password: Str) -> Reply {
+  anonymous().post("/login", json.object().put("name", name).put("password", password).finish())
+}
+
 pub fn log_in(name: Str) -> TestClient {
-  form = json.object().put("name", name).put("password", "{name} password")
-  as_user(name).with_login(anonymous().post("/login", form.finish()))
+  as_user(name).with_login(ask_to_log_in(name, "{name} password"))
 }
 
 pub fn enter(name: Str, source: Str) -> TestClient {
