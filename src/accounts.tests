@@ -97,3 +97,102 @@ test "missing or unusable settings, or a student's name, change no account" with
     }
   })
 }
+
+table Name | text: Str              | is_usable: Bool {
+  teacher  | "teacher"              | true
+  capitals | "TEACHER"              | true
+  address  | "tutor@school.example" | true
+  ann      | "ann"                  | true
+  missing  | ""                     | false
+  slashed  | "a/b"                  | false
+}
+
+table Password | text: Str                 | is_usable: Bool {
+  first        | "teacher password"        | true
+  second       | "another long password"   | true
+  padded       | " another long password " | true
+  missing      | ""                        | false
+  common       | "password"                | false
+  two_lines    | "another long\npassword"  | false
+}
+
+type Step = restart(Name, Password) | join(Name) | remove_newest
+
+// Who should be able to sign in as what. Names are in lower case.
+data Accounts {
+  login: Login,
+  token: TestClient,
+  students: List<Text> = [],
+  ended_tokens: List<TestClient> = [],
+  ever_given: List<Login>,
+}
+
+fn Accounts.take_step(edit self, step: Step) {
+  match step {
+    :restart(name, password) => {
+      restart_as(Login { name: name.text, password: password.text })
+      given = Login { name: name.text.lower_ascii(), password: password.text }
+      is_usable = name.is_usable and password.is_usable and not @students.has(given.name)
+      if not given.name.is_empty() and not given.password.is_empty() {
+        @ever_given.push_unique(given)
+      }
+
+      if is_usable and given != @login {
+        @ended_tokens.push(replace(edit @token, given.token()))
+        @login = given
+      }
+    }
+    :join(name) => if name.is_usable {
+      wanted = name.text.lower_ascii()
+      is_free = wanted != @login.name and not @students.has(wanted)
+      expect ask_to_join(wanted).status() == if is_free { 201 } else { 409 }
+      if is_free { @students.push(wanted) }
+    }
+    :remove_newest => if @students.pop() is some(name) {
+      expect @token.delete("/students/{classroom.id_of(@token, name)}").status() == 204
+    }
+  }
+}
+
+fn expect_one_teacher_throughout(steps: [Step]) {
+  var model = Accounts { login: first_login, token: first_login.token(), ever_given: [first_login] }
+  for step in steps {
+    model.take_step(step)
+    for teacher in [model.token, model.login.token()] {
+      expect teacher.get("/students").int_at("students.size") == model.students.size
+    }
+
+    for token in model.ended_tokens { expect token.get("/students").status() == 401 }
+
+    students = model.students.map(name => Login { name, password: "{name} password" })
+    for login in students { expect login.token().get("/students").status() == 403 }
+    for login in model.ever_given {
+      if login != model.login and not students.has(login) { expect login.status() == 401 }
+    }
+  }
+}
+
+type Steps = List<Step> where it.size <= 8
+
+test "only the latest usable login has a teacher's rights, whatever came before" (steps: Steps)
+    with scenarios {
+  set_time_limit(2m)
+  with_server(() => expect_one_teacher_throughout(steps))
+}
+
+test "a login that comes back doesn't bring back its tokens, even by way of a student's name"
+    with scenarios {
+  with_server(() => expect_one_teacher_throughout([
+    :restart(:capitals, :first),
+    :restart(:address, :first),
+    :restart(:address, :first),
+    :join(:teacher),
+    :restart(:teacher, :second),
+    :remove_newest,
+    :restart(:teacher, :first),
+    :restart(:teacher, :padded),
+    :restart(:teacher, :two_lines),
+    :restart(:slashed, :second),
+    :restart(:teacher, :first),
+  ]))
+}
