@@ -29,10 +29,14 @@
     it, or one of the two is removed. It's never used for a second night.
 14. Only the teacher can see or change the showcase.
 15. A body with no rules never replaces my saved program.
+16. Once the teacher's login has changed, no earlier login or token has a teacher's rights.
 
 ## Other rules that a user would notice
 - One server is one class of at most 100 students, with one shared code. Removing a spare seat is
-  the teacher's job, and a password can't be changed or reset.
+  the teacher's job, and a student's password can't be changed or reset.
+- A teacher's name that differs only in capitals is the same name, so it isn't a change. A name that
+  the teacher has given up is free for a student to take.
+- A start that can't save a new login for the teacher, as on a failing disk, is refused.
 - No night is ever deleted, and a new course starts on new data.
 - "Faulty" covers both a mistake while running and a line that can't be read. So a program with a
   typo is saved and plays, and only a robot that reaches the bad line loses its turn.

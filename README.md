@@ -108,8 +108,18 @@ An ordinary practice takes about 10 ms, and 20 matches between the slowest progr
 **The class code is shared.** One server is one class, and anyone who has the code can join it. They
 can take several of its 100 seats under other names, or join again after you remove them. Look for
 spare seats in `GET /students`, and remove each with `DELETE /students/:id`. To keep someone out,
-restart with a new `CLASS_CODE`, which leaves those who have joined as they are. A password can't be
-reset, so a student who forgets theirs has to be removed, and join again with a new record.
+restart with a new `CLASS_CODE`, which leaves those who have joined as they are. A student's
+password can't be reset, so one who forgets theirs has to be removed, and join with a new record.
+
+**To change your own login, restart with a new `TEACHER_PASSWORD` or `TEACHER_NAME`.** Those two are
+then the teacher's only login, even if the name was used before, and every earlier teacher's login
+and token gets 401. The class's data and students' tokens are untouched. If neither has changed, you
+stay signed in, except on the first start with data from a release that couldn't do this.
+
+No account changes if either setting is missing or unusable, or if the name is a student's. The
+server then logs a warning and starts, **and the old login still works,** so try it after a change.
+With no accounts yet, it refuses to start instead, unless `TEACHER_NAME` is missing. A password
+needs at least 8 characters, and can't be a well-known one or have a line break.
 
 **The nights only grow.** Every night is kept, with a copy of each program that was entered, even
 after its student is removed. A full class with the longest programs adds about 1 MB a night, in

@@ -10,4 +10,5 @@ limits src/main.stet
   only src/accounts, src/nights, src/showcases may use src/state.Showcase.students
   // A night's entries are read by `Night.program`, in that night's edition of the language.
   only src/programs may use src/parser.parse
+  only src/teacher may use members.allowed_by_app, settings.Secret.expose
   nobody may use saved_state.Tx.skip_proof

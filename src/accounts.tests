@@ -1,6 +1,7 @@
 import tasks
 import server/scenarios { TestClient, kill, start }
 import ./classroom { ask_to_join, ask_to_log_in, enroll, enter, pick_showcase, with_server }
+import ./main
 import ./samples { idler }
 
 test "joining takes the class code, and outlasts a crash" with scenarios {
@@ -195,4 +196,29 @@ test "a login that comes back doesn't bring back its tokens, even by way of a st
     :restart(:slashed, :second),
     :restart(:teacher, :first),
   ]))
+}
+
+test "a new server refuses an unusable login, but starts with no teacher's name" with scenarios {
+  (name, password) = each(("teacher", "x"), ("teacher", ""), ("a/b", "teacher password"), ("", ""))
+  scenarios.run(main.main, autostart: false, settings: classroom.usual_settings, () => {
+    since = scenarios.checkpoint()
+    start(["TEACHER_NAME={name}", "TEACHER_PASSWORD={password}"])
+    if name.is_empty() {
+      expect ask_to_join("ann").status() == 201
+    } else {
+      expect since.exit_codes() == [2]
+    }
+  })
+}
+
+test "whatever fails as it starts, a server never runs with the login that it was to replace"
+    with scenarios {
+  set_time_limit(5m)
+  login = Login { name: "tutor", password: "another long password" }
+  with_server(() => {
+    leaked = first_login.token()
+    simulate(() => restart_as(login))
+    expect first_login.status() == 401 and leaked.get("/students").status() == 401
+    expect login.token().get("/students").status() == 200
+  })
 }

@@ -22,6 +22,7 @@ import ./results
 import ./showcases
 import ./standings
 import ./state { database, teacher_role }
+import ./teacher
 
 // A stored program can only be opened through these, which say for whom.
 claim never uses private_rows.read_as except [
@@ -62,7 +63,7 @@ pub fn main() {
   // Check the settings first, since opening the data may upgrade it, and that can't be undone.
   http_config.validate(host)
   with saved_state.Store = database.open(), settings.Given = settings.give(class_code) {
-    members.add_admin_from_env("TEACHER_NAME", "TEACHER_PASSWORD", database, teacher_role)
+    teacher.set_up()
     cores.each(config.core_count(port), _ => {
       http.serve(
         host,

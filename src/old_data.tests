@@ -76,3 +76,17 @@ test "an empty program that's already saved still shows, plays and replays" with
     }
   })
 }
+
+test "of the teachers that earlier starts added, only the one who's named is left" with scenarios {
+  (named, other) = each(("teacher", "tutor"), ("tutor", "teacher"))
+  with_earlier_release(() => {
+    start(["TEACHER_NAME=tutor", "TEACHER_PASSWORD=tutor password"])
+    (ann, leaked) = (enter("ann", forager), log_in(other))
+
+    start(["RELEASE=this", "TEACHER_NAME={named}", "TEACHER_PASSWORD={named} password"])
+    expect leaked.get("/students").status() == 401
+    expect classroom.ask_to_log_in(other, "{other} password").status() == 401
+    expect log_in(named).get("/students").int_at("students.size") == 1
+    expect ann.get("/program").text_at("source") == forager
+  })
+}

@@ -39,6 +39,9 @@ pub type State {
   pub practices: store.Table<(Text, Int), Private<Practice>> = store.Table(),
 
   pub showcase: Showcase? = none,
+
+  // This tells a start whether the password has changed, since an account's own hash can't be read.
+  pub teacher_password_hash: Text? = none,
 }
 
 pub State is store.Tables
@@ -51,7 +54,16 @@ pub State is saved_state.Stored {
 
   fn rules(before: State, after: State, edit tx: Tx) {
     // A new table won't compile until it's listed here.
-    State { students, programs, nights, matches, entries, practices, showcase } = after
+    State {
+      students,
+      programs,
+      nights,
+      matches,
+      entries,
+      practices,
+      showcase,
+      teacher_password_hash: _,
+    } = after
 
     is_own_seat = students.all_changes(before.students, (id, _, student) => {
       if student is none { tx.role >= teacher_role } else { id == tx.user_id }
@@ -188,13 +200,24 @@ fn State.is_showcase_enrolled(self) -> Bool {
 }
 
 fn has_same_tournament(before: State, after: State) -> Bool {
-  State { students, programs, nights, matches, entries, practices: _, showcase } = after
+  State {
+    students,
+    programs,
+    nights,
+    matches,
+    entries,
+    practices: _,
+    showcase,
+    teacher_password_hash,
+  } = after
+
   students.all_changes(before.students, (_, _, _) => false)
     and programs.all_changes(before.programs, (_, _, _) => false)
     and nights.all_changes(before.nights, (_, _, _) => false)
     and matches.all_changes(before.matches, (_, _, _) => false)
     and entries.all_changes(before.entries, (_, _, _) => false)
     and showcase == before.showcase
+    and teacher_password_hash == before.teacher_password_hash
 }
 
 pub fn State.is_playing(self) -> Bool {
