@@ -1,5 +1,5 @@
-import server/scenarios { TestClient, day, wait }
-import ./classroom { enroll, enter, log_in, play_night, with_server }
+import server/scenarios { TestClient, day, kill, start, wait }
+import ./classroom { enroll, enter, log_in, play_night, practise, with_server }
 import ./samples { forager, idler }
 
 const muddled = """
@@ -29,6 +29,40 @@ test "the teacher sees which rules never ran, and why" with scenarios {
 
     expect teacher.get("/nights").int_at("nights.0.matches") == 1
     expect teacher.get("/nights/2").status() == 404
+  })
+}
+
+const always_wrong = "if 6 / a > 1 then pick\nalways wait"
+const sometimes_wrong = """
+  if turn = 7 and robot = 2 and 999 + 1 > 0 then pick
+  if turn > 100 and 6 / a > 1 then pick
+  if turn = 9 then mark 10, wait
+  if turn = 20 then set a to 1, wait
+  if turn > 18 and 6 / a > 1 then wait
+  """
+
+test "a rule that never ran went wrong if its conditions lost a turn" with scenarios {
+  with_server(() => {
+    students = [enter("ann", always_wrong), enter("bo", sometimes_wrong)]
+    teacher = log_in("teacher")
+    play_night(teacher)
+    night = teacher.get("/nights/1")
+
+    for row, (forfeits, second) in [(600, Idleness.never_reached), (14, :never_true)] {
+      result = students[row].get("/results/1")
+      expect result.int_at("score.forfeited_turns") == forfeits
+      never_ran = json.decode<List<IdleRule>>(result.json_at("never_ran"))
+      expect never_ran.map(rule => (rule.line, rule.why.name))
+        == [(1, "went_wrong"), (2, second.name)]
+      expect night.json_at("students.{row}") == result.body
+
+      practice = practise(students[row], result.text_at("source"), "opponent=idle")
+      expect practice.json_at("never_ran") == result.json_at("never_ran")
+    }
+
+    kill()
+    start([])
+    expect teacher.get("/nights/1").body == night.body
   })
 }
 
