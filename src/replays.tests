@@ -93,6 +93,37 @@ test "a rule is counted as having run just when a replay shows it firing" (
   }
 }
 
+// Why a readable rule never fired, going by the replays alone.
+fn why_idle(moves: [Move], line: Int) -> Str {
+  if moves.any(move => move.line == line) { return "went_wrong" }
+
+  was_passed = moves.any(move => {
+    (move.line else return true) > line or move.fired.any(later => later > line)
+  })
+
+  if was_passed { "never_true" } else { "never_reached" }
+}
+
+test "why a rule never ran is what the replays show" (
+  seed: Int,
+  above: List<(u8, u8)>,
+  seat: Seat,
+) {
+  // This is never true, and divides by zero if a robot gets to it with nothing in its basket.
+  source = samples.mixed_up(above).replace(forager, "if 9 / carrying = 2 then pick\n{forager}")
+  contest = Contest { seed, programs: [parse(source), parse(samples.mixed_up(above))] }
+  (program, scored) = (contest.programs[Int(seat)], contest.play())
+  var moves = List<Move>()
+  for number in 1..=2 {
+    moves += moves_in(Recording { contest, number, seat, opponent: "bo", scored }.replay())
+  }
+
+  for rule in results.idle_rules(program, scored[Int(seat)].usage) {
+    expected = if rule.text.ends_with("fly") { "unreadable" } else { why_idle(moves, rule.line) }
+    expect (rule.text, rule.why.name) == (rule.text, expected)
+  }
+}
+
 test "a replay that wouldn't match its score isn't shown" {
   contest = Contest { seed: 1, programs: [parse(forager), parse("")] }
   var scored = contest.play()
