@@ -62,8 +62,7 @@
   newcomer, in place of someone who has played no match since their own.
 - A rule has run if its conditions held in either game of that night, even if its actions then lost
   the turn. A student with the bye has no list of rules that never ran.
-- A rule that never ran is `unreadable`, `never_reached` or `never_true`. The last includes one
-  whose conditions always went wrong, as by dividing by zero.
+- A match or a practice that was played before there was a `went_wrong` keeps `never_true`.
 - Picking where there's no berry, or dropping away from home, wastes the turn but isn't a fault, so
   the rule's notes are kept.
 - Division rounds toward zero, and capital letters make no difference.

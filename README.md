@@ -220,6 +220,15 @@ A robot loses its turn, with all that it noted in that turn, if it reaches a lin
 read, divides by zero, works out a number past 999 or -999, marks something other than 0 to 9, moves
 toward something that it can't see, or has no action after 20 passes through its rules.
 
+A result, the teacher's report and a practice list the rules that `never_ran`, each with a `why`.
+
+| `why` | The rule |
+|-|-|
+| `unreadable` | Can't be read |
+| `went_wrong` | Has conditions that lost a robot at least one turn, as by dividing by zero |
+| `never_reached` | Was never looked at, since every turn ended above it |
+| `never_true` | Was looked at, and never fitted |
+
 ## What's proved, and what isn't
 
 ### Proved, for every program and field

@@ -67,8 +67,9 @@ pub fn Contest.play_game(self, number: GameNumber, watch: fn(Game, [RobotTurn]))
   game
 }
 
-// How often robots got as far as a rule, and how often it then fired.
-pub data Usage { reached: Int = 0, fired: Int = 0 }
+// How often robots got as far as a rule, and how often it then fired or couldn't be judged.
+// `faulted` is 0 for a match that was played before it was counted.
+pub data Usage { reached: Int = 0, fired: Int = 0, faulted: Int = 0 }
 
 // How one student's program did. `berries` is by game, and `usage` follows the program's lines.
 pub data Showing { berries: [Int; 2] = [0, 0], forfeits: Int = 0, usage: List<Usage> }
@@ -80,6 +81,7 @@ fn Showing.count(edit self, decision: Decision) {
   for check in decision.checks {
     @usage[check.line].reached += 1
     if check.verdict is :fired { @usage[check.line].fired += 1 }
+    if check.verdict is :faulted { @usage[check.line].faulted += 1 }
   }
 }
 

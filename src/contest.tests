@@ -39,7 +39,7 @@ test "rules are counted over both games" {
   expect play(1, forager, source)[1].usage == [
     Usage { reached: 600, fired: 6 },
     Usage { reached: 594, fired: 0 },
-    Usage { reached: 594, fired: 0 },
+    Usage { reached: 594, fired: 0, faulted: 594 },
     Usage { reached: 0, fired: 0 },
   ]
 }

@@ -88,6 +88,7 @@ pub fn Practice.after_next_match(self) -> Practice {
   for index, usage in mine.usage {
     next.usage[index].reached += usage.reached
     next.usage[index].fired += usage.fired
+    next.usage[index].faulted += usage.faulted
   }
 
   next

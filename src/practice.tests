@@ -29,6 +29,7 @@ test "a practice's matches go as a night's would on those fields, and its usage 
   expect practice.usage == List.filled_by(programs[0].lines.size, line => Usage {
     reached: nights.sum(night => night[0].usage[line].reached),
     fired: nights.sum(night => night[0].usage[line].fired),
+    faulted: nights.sum(night => night[0].usage[line].faulted),
   })
 }
 

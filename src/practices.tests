@@ -300,7 +300,7 @@ test "a report says just what can be counted from its replays" (
     lines = List.filled_by(source.lines().size, at => at + 1)
     expect told.never_ran.map(rule => rule.line) == lines.filter(line => not fired.has(line))
     for rule in told.never_ran.filter(each => each.why is not :unreadable) {
-      expect (rule.why.name == "went_wrong") == lost.any(each => each.0 == rule.line)
+      expect (rule.why is :went_wrong) == lost.any(each => each.0 == rule.line)
     }
 
     expect told.lost_turns == lines.filter_map(line => {

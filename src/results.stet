@@ -51,7 +51,7 @@ fn summarize(state: State, viewer: Viewer, night: Int) -> Summary? {
   Summary { night, result: contest.result_for(mine, theirs).name, opponent, score }
 }
 
-pub type Idleness = unreadable | never_reached | never_true
+pub type Idleness = unreadable | went_wrong | never_reached | never_true
 
 // Says why a rule never ran, or returns none if it did.
 fn idleness(line: Line, usage: Usage) -> Idleness? {
@@ -59,6 +59,7 @@ fn idleness(line: Line, usage: Usage) -> Idleness? {
 
   if usage.fired > 0 { return none }
   if line.meaning is :unreadable(_) { return :unreadable }
+  if usage.faulted > 0 { return :went_wrong }
   if usage.reached == 0 { :never_reached } else { :never_true }
 }
 

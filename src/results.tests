@@ -52,8 +52,7 @@ test "a rule that never ran went wrong if its conditions lost a turn" with scena
       result = students[row].get("/results/1")
       expect result.int_at("score.forfeited_turns") == forfeits
       never_ran = json.decode<List<IdleRule>>(result.json_at("never_ran"))
-      expect never_ran.map(rule => (rule.line, rule.why.name))
-        == [(1, "went_wrong"), (2, second.name)]
+      expect never_ran.map(rule => (rule.line, rule.why)) == [(1, :went_wrong), (2, second)]
       expect night.json_at("students.{row}") == result.body
 
       practice = practise(students[row], result.text_at("source"), "opponent=idle")
