@@ -60,6 +60,22 @@ test "a mistake says what was expected" {
   expect mistake_in("if hungry then pick").starts_with("Expected a condition, such as")
 }
 
+fn advice_on(code: Str) -> Text {
+  "Rules can't use its character U+{code}, so type that part again."
+}
+
+test "a mistake names an odd character in the word that it found, and nowhere else" {
+  expect mistake_in("if a ≥ 1 then wait").ends_with(advice_on("2265"))
+  expect mistake_in("always “wait”").ends_with(advice_on("201C"))
+  expect mistake_in("always 🤖").ends_with(advice_on("1F916"))
+  expect mistake_in("always \u{7f}").ends_with(advice_on("007F"))
+  expect mistake_in("always ~").ends_with(`but found "~".`)
+  expect mistake_in("always fly é").ends_with(`but found "fly".`)
+  for source in ["always wait # é", "always\u{a0}wait"] {
+    expect parse(source).lines[0].meaning is :rule(_)
+  }
+}
+
 test "a number that's too large is a mistake" {
   number = each("1000", "-1000", "99999999999999999999999")
   expect mistake_in("if a < {number} then wait").starts_with("Expected a number from -999 to 999")

@@ -153,3 +153,22 @@ test "a body is saved or played just when it has a rule, readable or not" (
     expect ann.get("/practice").int_at("practices.size") == if has_rule { 1 } else { 0 }
   })
 }
+
+test "a message names an invisible character wherever it's shown" with scenarios {
+  message = "Expected set, mark, move, pick, drop, wait or again, but found \"wait\u{200b}\". "
+    + "Rules can't use its character U+200B, so type that part again."
+  with_server(() => {
+    (ann, _, teacher) = (enroll("ann"), enter("bo", sample), log_in("teacher"))
+    saved = ann.put("/program", "always wait\u{200b}", :text)
+    classroom.play_night(teacher)
+    result = ann.get("/results/1")
+    for reply in [saved, ann.get("/program"), result, practise(ann, saved.text_at("source"))] {
+      expect reply.int_at("problems.size") == 1 and reply.text_at("problems.0.message") == message
+    }
+
+    expect teacher.get("/nights/1").text_at("students.0.problems.0.message") == message
+    expect ann.get("/results/1/games/1/turns/1/robots/1").text_at("steps.0.verdict")
+      == "Can't be read. {message}"
+    expect result.int_at("score.forfeited_turns") == 600
+  })
+}
