@@ -76,6 +76,27 @@ test "a mistake names an odd character in the word that it found, and nowhere el
   }
 }
 
+test "whatever is pasted into a rule, the message's number leads back to its first character" (
+  first: Char,
+  later: Char,
+  place: u8,
+) {
+  rule = "if not north is wall and see rival and a + 1 >= -2 then set b to 3, move toward berry"
+  at = Int(place) % (rule.size + 1)
+
+  // What's printable ASCII or a space is moved to another plane, where it's neither.
+  odd = [first, later].map(character => {
+    is_plain = character is ' '..='~' or character.is_space()
+    Char.of(u32(Int(character) + if is_plain { 0x10000 } else { 0 })) else panic("it's a character")
+  })
+
+  message = mistake_in("{rule[..at]}{odd[0]}{odd[1]}{rule[at..]}")
+  code = (message.cut_text("U+").1 else "").cut(',').0
+  expect message.ends_with("\". {advice_on(code)}")
+  expect code.size >= 4 and code == code.upper_ascii()
+  expect code.parse_digits(16) is some(number) and Int(number) == Int(odd[0])
+}
+
 test "a number that's too large is a mistake" {
   number = each("1000", "-1000", "99999999999999999999999")
   expect mistake_in("if a < {number} then wait").starts_with("Expected a number from -999 to 999")
