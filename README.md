@@ -183,7 +183,8 @@ turn began and that no other robot is stepping onto. Otherwise it stays put, and
     always move randomly
 
 Each turn, each robot reads from the top, and the first rule that fits fires. If none does, it
-waits. A program has at most 100 lines and 8,000 bytes.
+waits. A program has at most 100 lines and 8,000 bytes. Pasted text can have invisible or
+look-alike characters, so a message about a word names its first one outside printable ASCII.
 
 | Condition | Is true if |
 |-|-|

@@ -64,8 +64,14 @@ fn Words.accept(edit self, wanted: Str) -> Bool {
 }
 
 fn Words.expected(self, wanted: Str) -> Mistake {
-  found = if @all.get(@at) is some(word) { "found \"{word}\"" } else { "the line ended" }
-  Mistake { message: "Expected {wanted}, but {found}." }
+  word = @all.get(@at) else return Mistake { message: "Expected {wanted}, but the line ended." }
+  Mistake { message: "Expected {wanted}, but found \"{word}\".{odd_character_advice(word)}" }
+}
+
+// A character outside printable ASCII may be invisible, or look just like the right one.
+fn odd_character_advice(word: Str) -> Text {
+  odd = word.chars.first_where(character => character is not ' '..='~') else return ""
+  " Rules can't use its character U+{Int(odd).hex(4).upper_ascii()}, so type that part again."
 }
 
 fn Words.rule(edit self) -> Rule {

@@ -56,7 +56,8 @@ test "a mistake says what was expected" {
   expect mistake_in("always set e to 1, wait") == `Expected a, b, c or d, but found "e".`
   expect mistake_in("always mark 1")
     == "Expected a comma and then move, pick, drop, wait or again, but the line ended."
-  expect mistake_in("if see bérry then pick").ends_with(`chalk or free, but found "bérry".`)
+  expect mistake_in("if see bérry then pick")
+    .ends_with("chalk or free, but found \"bérry\". {advice_on("00E9")}")
   expect mistake_in("if hungry then pick").starts_with("Expected a condition, such as")
 }
 
