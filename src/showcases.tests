@@ -289,3 +289,54 @@ test "a student is sent the same whether or not a showcase is waiting" with scen
     expect paths.map(path => ann.get(path).body) == sent
   })
 }
+
+fn outlook(teacher: TestClient) -> Text { teacher.get("/showcase").text_at("outlook") }
+
+fn outlook_on_picking(teacher: TestClient, one: Str, other: Str) -> Text {
+  teacher.put("/showcase", body_of([id_of(teacher, one), id_of(teacher, other)])).text_at("outlook")
+}
+
+test "the outlook says that a showcase waits for programs, or to avoid a rematch" with scenarios {
+  with_server(() => {
+    (teacher, students) = (log_in("teacher"), ["ann", "bo", "cy", "di"].map(name => enroll(name)))
+    expect outlook_on_picking(teacher, "ann", "bo") == "no_program"
+    for student in students { submit(student, idler) }
+    expect outlook(teacher) == "meets"
+    play_night(teacher)
+    expect draw_of(teacher, 1) == "ann-bo cy-di"
+
+    expect outlook_on_picking(teacher, "ann", "bo") == "rematch"
+    for expected in ["rematch", "meets"] {
+      play_night(teacher)
+      expect outlook(teacher) == expected
+    }
+
+    play_night(teacher)
+    expect draw_of(teacher, 4) == "ann-bo cy-di"
+  })
+}
+
+test "the outlook follows who has a program in, and gives the first reason to wait" with scenarios {
+  with_server(() => {
+    play_night(class_of(["ann", "zed"]))
+    withdraw(log_in("zed"))
+    teacher = class_of(["bo", "cy"])
+    (ann, bo, cy) = (log_in("ann"), log_in("bo"), log_in("cy"))
+    expect outlook_on_picking(teacher, "ann", "bo") == "bye"
+    withdraw(cy)
+    expect outlook(teacher) == "meets"
+    for student in [ann, bo] {
+      withdraw(student)
+      expect outlook(teacher) == "no_program"
+    }
+
+    submit(cy, idler)
+    play_night(class_of(["di"]))
+    for student in [ann, bo] { submit(student, idler) }
+    expect outlook(teacher) == "rematch"
+
+    // This would be a rematch, and would give Bo the bye out of turn too.
+    withdraw(ann)
+    expect outlook_on_picking(teacher, "cy", "di") == "rematch"
+  })
+}
