@@ -1,3 +1,4 @@
+import random
 import tasks
 import server/scenarios { TestClient, anonymous, day, kill, start, wait }
 import ./classroom {
@@ -338,5 +339,35 @@ test "the outlook follows who has a program in, and gives the first reason to wa
     // This would be a rematch, and would give Bo the bye out of turn too.
     withdraw(ann)
     expect outlook_on_picking(teacher, "cy", "di") == "rematch"
+  })
+}
+
+test "a showcase is drawn just when its outlook was to meet, even in the middle of the night before" (
+  seed: Int,
+) with scenarios {
+  set_time_limit(2m)
+  with_server(() => {
+    var rng = random.new(seed), names = List.filled_by(rng.between(3, 7), at => "student{at}")
+    (teacher, students) = (log_in("teacher"), names.map(name => enroll(name)))
+    for entered in 0..students.size + 2 {
+      if students.get(entered) is some(newcomer) {
+        submit(newcomer, [idler, forager][rng.below(2)])
+      }
+
+      if entered == 0 { continue }
+
+      // The pick gets in ahead of some of this night's scores, which take a while to save.
+      rng.shuffle(edit names)
+      scenarios.set_disk_fault(:slow(2s))
+      expect teacher.post("/nights", "").status() == 201
+      foreseen = outlook_on_picking(teacher, names[0], names[1])
+      scenarios.set_disk_fault(:ok)
+      wait(10s)
+      expect outlook(teacher) == foreseen
+
+      play_night(teacher)
+      is_drawn = draw_of(teacher, 2 * entered).contains(names[..2].sorted().join("-"))
+      expect is_drawn == (foreseen == "meets")
+    }
   })
 }
