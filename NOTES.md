@@ -1,9 +1,7 @@
 # Notes
 
 ## Open questions about the spec
-- Should a showcase be allowed to break rule 3 (no needless rematch) or rule 9 (a fair bye)? Its
-  ticket lifts neither, so for now it waits on a night when it would. Two students who have already
-  met may therefore wait for weeks, until the class can't avoid a rematch.
+None.
 
 ## Rules that must always hold
 1. No two robots ever end a turn on the same square, and no robot gains by being first in a list.
@@ -30,6 +28,7 @@
 14. Only the teacher can see or change the showcase.
 15. A body with no rules never replaces my saved program.
 16. Once the teacher's login has changed, no earlier login or token has a teacher's rights.
+17. If nothing changes before the draw, the showcase is drawn exactly when its `outlook` was `meets`.
 
 ## Other rules that a user would notice
 - One server is one class of at most 100 students, with one shared code. Removing a spare seat is
@@ -60,6 +59,7 @@
   or would give the bye to someone with fewer matches since their last than the usual draw does.
 - So on a night that has to have a rematch, a showcase may add more. It may also leave the bye to a
   newcomer, in place of someone who has played no match since their own.
+- A repeat of `PUT /showcase` under one `idempotency-key` gets the first one's `outlook`.
 - A rule has run if its conditions held in either game of that night, even if its actions then lost
   the turn. A student with the bye has no list of rules that never ran.
 - A match or a practice that was played before there was a `went_wrong` keeps `never_true`.

@@ -147,13 +147,15 @@ showcase at a time, so a new pick replaces it. `DELETE /showcase` cancels it, an
 either student. Anything but two different ids gets 400, and an id that isn't a student's gets 404.
 
 **A showcase may have to wait** for a later night. `GET /showcase` then still has it, and the night
-is drawn as though there were none. That happens if:
-- One of the two has no program in.
-- It would cause a rematch, theirs or anyone else's, and the class could be paired with none. **So
-  pick two who haven't met,** or they'll wait until a rematch can't be avoided. For two who have,
-  you can show their earlier match.
-- It would give someone the bye out of turn, ahead of a student who has played more matches since
-  their own, as when one of your two is due the bye.
+is drawn as though there were none. So look at the `outlook` in the reply to `PUT /showcase` or
+`GET /showcase`. It says what the next draw would do, given the programs that are in now, and counts
+matches that are still being played. It's `meets`, or else the first of these reasons to wait:
+- `no_program`: One of the two has no program in.
+- `rematch`: It would cause a rematch, theirs or anyone else's, and the class could be paired with
+  none. **So pick two who haven't met,** or they'll wait until a rematch can't be avoided, which can
+  take weeks. For two who have, you can show their earlier match.
+- `bye`: It would give someone the bye out of turn, ahead of a student who has played more matches
+  since their own, as when one of your two is due the bye.
 
 ## The game
 

@@ -13,7 +13,7 @@ import server/verbs { Verbs }
 import ./access
 import ./history { Match, MatchKey, Matches, Night, adds_match, have_met }
 import ./language { latest_edition }
-import ./pairing { Entrant, Id, Pairing }
+import ./pairing { Entrant, Id, Outlook, Pairing }
 import ./standings
 import ./state { database, State }
 
@@ -124,6 +124,13 @@ spec fn is_fresh(way: Pairing, matches: Matches, students: [Text]) -> Bool {
   }
 }
 
+// What the next draw would do with the showcase, given the programs that are in now.
+pub fn showcase_outlook(state: State) -> Outlook {
+  students = state.programs.all().keys()
+  showcase = showcase_among(state, students) else return :no_program
+  pairing.outlook(students.map(student => entrant(state, student, students)), showcase)
+}
+
 // Returns none unless both of the showcase's students are among these.
 fn showcase_among(state: State, students: [Text]) -> (Id, Id)? {
   [one, other] = (try state.showcase).students()
@@ -197,11 +204,14 @@ fn entrant(state: State, student: Str, everyone: [Text]) -> Entrant {
   }
 
   record = standings.record_of(state, student)
+
+  // Unlike the record, this counts a match that's still being played, as an outlook has to.
+  drawn_matches = state.matches.all_by(it => it.seats).under(student).count()
   Entrant {
     points: record.points(),
     nights: record.matches() + record.byes,
     matches_since_bye: matches_since_bye(state, student),
-    is_new: record.matches() == 0,
+    is_new: drawn_matches == 0,
     meetings: everyone.map(other => times_met(state.matches, student, other)),
   }
 }

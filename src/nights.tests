@@ -2,8 +2,10 @@ import tasks
 import server/private_rows { Private }
 import server/scenarios { TestClient, day, kill, move_clock, start, wait }
 import ./classroom { enroll, enter, log_in, play_night, with_server, with_server_in }
+import ./contest { Showing }
+import ./history { Progress }
 import ./samples { forager, idler }
-import ./state { Submission }
+import ./state { Showcase, Submission }
 
 // Each row is a name, and then points, wins, draws, losses and byes.
 fn table_of(client: TestClient) -> List<Text> {
@@ -205,4 +207,25 @@ test "a night from before editions keeps its reading of a program, and the next 
     expect state.matches.get((night, 0))?.progress is some(:played(showings))
       and showings[0].forfeits == forfeits
   }
+}
+
+test "a first match that's still being played counts toward the outlook's bye" {
+  var state = State {}
+  for name in ["ann", "bo", "cy"] {
+    state.programs.put(name, Private(name, Submission { source: idler }))
+  }
+
+  // Cy has had a bye since his only match, so Ann's puts her ahead of him.
+  now = Moment.epoch()
+  drew: Progress = :played([Showing { usage: [] }, Showing { usage: [] }])
+  state.matches.put((1, 0), Match { students: ["cy", "zed"], seed: 1, progress: drew })
+  state.nights.put(2, Night { started_at: now, bye: "cy" })
+  state.matches.put((2, 0), Match {
+    students: ["ann", "zed"],
+    seed: 1,
+    progress: each(drew, Progress.due(now)),
+  })
+
+  state.showcase = Showcase("ann", "bo")
+  expect showcase_outlook(state) == :bye
 }

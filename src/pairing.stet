@@ -171,13 +171,33 @@ pub fn pair_around(entrants: [Entrant], showcase: (Id, Id)) -> Pairing {
 
   claim result.pairs.has(showcase) or result == pair(entrants)
 
+  // Which of those it is goes by the outlook.
+  claim if outlook(entrants, showcase) is :meets {
+    result.pairs.has(showcase)
+  } else {
+    result == pair(entrants)
+  }
+
   (wanted, usual) = (pair_with(entrants, showcase), pair(entrants))
+  if judge(entrants, wanted, usual) is :meets { wanted } else { usual }
+}
+
+// Whether a showcase's two students would meet, or else why they'd wait.
+pub type Outlook = meets | no_program | rematch | bye
+
+// What `pair_around` would do. Neither the entrants' order nor their points affect that, so it can
+// be told before the night's ties are broken, or the last night's matches are scored.
+pub fn outlook(entrants: [Entrant], showcase: (Id, Id)) -> Outlook {
+  judge(entrants, pair_with(entrants, showcase), pair(entrants))
+}
+
+fn judge(entrants: [Entrant], wanted: Pairing, usual: Pairing) -> Outlook {
   is_needless_rematch = wanted.has_rematch(entrants) and not usual.has_rematch(entrants)
   is_bye_out_of_turn = wanted.bye is some(resting)
     and usual.bye is some(due)
     and entrants[resting].matches_since_bye < entrants[due].matches_since_bye
 
-  if is_needless_rematch or is_bye_out_of_turn { usual } else { wanted }
+  if is_needless_rematch { :rematch } else if is_bye_out_of_turn { :bye } else { :meets }
 }
 
 // Pairs these two with each other, whatever that costs the rest.

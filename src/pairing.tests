@@ -223,8 +223,10 @@ fn expect_fair_showcase(class: [Entrant], showcase: (Id, Id)) {
   everyone: List<Id> = List.filled_by(class.size, id => id)
   rest = everyone.filter(id => id != showcase.0 and id != showcase.1)
   rematches = fewest_rematches(class, rest) + min(class[showcase.0].meetings[showcase.1], 1)
-  can_meet = (rematches == 0 or fewest_rematches(class, everyone) > 0)
-    and longest_run(class, rest) >= longest_run(class, everyone)
+  is_needless_rematch = rematches > 0 and fewest_rematches(class, everyone) == 0
+  can_meet = not is_needless_rematch and longest_run(class, rest) >= longest_run(class, everyone)
+  expect outlook(class, showcase)
+    == if can_meet { :meets } else if is_needless_rematch { :rematch } else { :bye }
 
   drawn = pair_around(class, showcase)
   expect can_meet == (drawn.pairs.has(showcase) or drawn.pairs.has((showcase.1, showcase.0)))

@@ -4,6 +4,8 @@ import json { Json }
 import server/http { Request, Response, Staff }
 import server/verbs { Verbs }
 import ./accounts { StudentView }
+import ./nights
+import ./pairing { Outlook }
 import ./state { database, Showcase, State }
 
 pub fn add_routes(edit router: http.Router<Text>) {
@@ -15,15 +17,15 @@ pub fn add_routes(edit router: http.Router<Text>) {
 }
 
 data Pick is Json { students: [Text; 2] }
-data ShowcaseView is Json { students: List<StudentView> }
+data ShowcaseView is Json { students: List<StudentView>, outlook: Outlook }
 
-fn view_of(state: State, showcase: Showcase) -> ShowcaseView {
-  students = showcase.students().map(id => {
+fn view_of(state: State) -> ShowcaseView {
+  students = error.found(state.showcase).students().map(id => {
     student = state.students.get(id) else panic("a showcase's students are in the class")
     StudentView { id, name: student.name }
   })
 
-  ShowcaseView { students }
+  ShowcaseView { students, outlook: nights.showcase_outlook(state) }
 }
 
 fn pick(teacher: Staff<Text>, request: Request, form: Pick) -> Response {
@@ -34,9 +36,8 @@ fn pick(teacher: Staff<Text>, request: Request, form: Pick) -> Response {
 
   database.write(request, teacher, (state, _) => {
     if not state.students.has(one) or not state.students.has(other) { fail error.not_found() }
-    showcase = Showcase(one, other)
-    state.showcase = showcase
-    http.json_of(200, view_of(state, showcase))
+    state.showcase = Showcase(one, other)
+    http.json_of(200, view_of(state))
   })
 }
 
@@ -48,5 +49,5 @@ fn cancel(teacher: Staff<Text>, request: Request) -> Response {
 }
 
 fn show(_: Staff<Text>, request: Request) -> ShowcaseView {
-  database.read(request, state => view_of(state, error.found(state.showcase)))
+  database.read(request, state => view_of(state))
 }

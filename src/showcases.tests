@@ -25,7 +25,8 @@ test "a showcase is shown in the order given, and needs no programs" with scenar
     expect picked(teacher) is none
 
     class = teacher.get("/students")
-    expected = "\{\"students\":[{class.json_at("students.1")},{class.json_at("students.0")}]}"
+    students = "{class.json_at("students.1")},{class.json_at("students.0")}"
+    expected = "\{\"students\":[{students}],\"outlook\":\"no_program\"}"
     reply = teacher.put("/showcase", body_of([id_of(teacher, "di"), id_of(teacher, "ann")]))
     expect reply.status() == 200 and reply.body == expected
     expect teacher.get("/showcase").body == expected

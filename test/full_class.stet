@@ -71,10 +71,12 @@ data Students is Json { students: List<Student> }
 fn pick_showcase(teacher: web.Client) {
   class = teacher.get_json<Students>("/students").students
   ids: List<Text> = [class[0].id, class[class_size - 1].id]
-  _ = teacher.request("/showcase", web.Request {
+  reply = teacher.request("/showcase", web.Request {
     method: "PUT",
     body: :bytes("application/json", json.object().put("students", ids).finish()),
   })
+
+  if json.parse(reply.body).at("outlook").text() != "meets" { panic("the showcase would wait") }
 }
 
 fn expect_showcase_drawn(teacher: web.Client) {
