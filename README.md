@@ -259,19 +259,23 @@ A result, the teacher's report and a practice list the rules that `never_ran`, e
   matches don't change it. That the programs and the field are those that were asked for, and that
   a replay opens that match, are only tested.
 - The `saved` opponent that's looked up for a student is their own saved program.
+- `PUT /program` saves nothing unless a rule, readable or not, was found in the body. Which lines
+  count as blank or as comments, and that a practice is refused too, are only tested.
 
 ### Proved of the pairing
 **These suppose that the graph library finds a way to pair everyone whenever there is one,** and
 that the server reads its answer correctly. That's only tested, on graphs of up to 100.
 - A night has no rematch if the students with a program could be paired with none, given all the
   saved matches. That holds with a showcase too.
-- The next two are proved of the step that chooses the pairs, and not of the night that's saved.
+- The next three are proved of the step that chooses the pairs, and not of the night that's saved.
   It's only tested that this step is given the showcase and each student's count of matches, and
   that its choice is the one that's saved.
   - With or without a showcase, nobody gets the bye ahead of an entrant who has played more matches
     since their own, if that entrant's bye would leave the night with no rematch.
   - A showcase's two are paired if they can meet on a night with no rematch and no bye out of turn.
     If they aren't paired, the pairs and the bye are as they'd be with no showcase.
+  - The two are paired if the outlook is `meets`, and otherwise the night is paired as with no
+    showcase. That's for an outlook taken from the same records, with ties broken the same way.
 
 ### Proved of the saved data
 These, and the rule about rematches above, take the store's tables and indexes on trust. They're
@@ -308,12 +312,16 @@ about what a change saves. That drawing a night or saving a score never crashes 
 - That a showcase goes ahead on a night that has to have a rematch, unless the bye would be out of
   turn. It may then add more rematches. This is compared with trying every pairing for up to eight
   students.
+- That a showcase is drawn just when the `outlook` in its reply was `meets`, however ties are broken
+  and unfinished matches end, and which reason it gives otherwise.
+- That only the teacher's latest login has a teacher's rights. Runs of restarts, joins and removals
+  are compared with a plain model, and a start that changes the login is tried with faults.
 - A showcase's replies and refusals, that students aren't shown it, that the rest are paired by
   rank, and that it outlasts a crash or the removal of a third student.
 - How a program's text is read, what a robot senses, which free square it chooses, and making the
   field.
 - The count of a student's forfeits, the rules and sentences in a replay, and that the rules
-  reported as never run are those that no replay shows firing.
+  reported as never run are those that no replay shows firing, with the `why` that the replays show.
 - That a replay cuts long rules and is under 500 KB, and that a decision's `ground` is the field
   around the robot, for generated programs.
 - That no reply has another student's rules, numbers or chalk. Replays are compared for generated

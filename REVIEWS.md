@@ -1,5 +1,8 @@
 # Reviews
 
+The owner has settled all ten items below. Items 2, 3, 5 and 7 stay as they are, and so do a
+showcase's wait and where a line ends. README.md says what now happens in 1, 4, 6, 8, 9 and 10.
+
 ## 2027-01-08, at e2b167c
 **I found no bug.** I read the code and its claims, and tried these on the built server:
 - 1,186 nights in 40 classes of 3 to 11, with showcases, absences, removals and kills. Rematches,
