@@ -109,7 +109,8 @@ An ordinary practice takes about 10 ms, and 20 matches between the slowest progr
 can take several of its 100 seats under other names, or join again after you remove them. Look for
 spare seats in `GET /students`, and remove each with `DELETE /students/:id`. To keep someone out,
 restart with a new `CLASS_CODE`, which leaves those who have joined as they are. A student's
-password can't be reset, so one who forgets theirs has to be removed, and join with a new record.
+password can't be changed or reset, so one who forgets theirs has to be removed, and join with a new
+record.
 
 **To change your own login, restart with a new `TEACHER_PASSWORD` or `TEACHER_NAME`.** Those two are
 then the teacher's only login, even if the name was used before, and every earlier teacher's login
