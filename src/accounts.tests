@@ -38,6 +38,28 @@ test "only the teacher removes a student, who is then signed out" with scenarios
   })
 }
 
+test "logging out ends that token, and not the student's others" with scenarios {
+  with_server(() => {
+    first = enter("ann", idler)
+    second = scenarios.as_user("ann").with_login(ask_to_log_in("ANN", "ann password"))
+    expect first.post("/logout", "").status() == 204
+    expect first.get("/program").status() == 401 and second.get("/program").status() == 200
+  })
+}
+
+test "a new class code shuts out the old one, and not those who have joined" with scenarios {
+  with_server(() => {
+    ann = enter("ann", idler)
+    kill()
+    start(["CLASS_CODE=raspberry-tart"])
+
+    refused = ask_to_join("cy")
+    expect refused.status() == 403 and refused.text_at("error") == "wrong_class_code"
+    expect ask_to_join("cy", class_code: "raspberry-tart").status() == 201
+    expect ann.get("/program").text_at("source") == idler
+  })
+}
+
 data Login { name: Text, password: Text }
 
 const first_login = Login { name: "teacher", password: "teacher password" }

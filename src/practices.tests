@@ -69,6 +69,17 @@ test "problems, rules and lost turns are those of the program that was sent" wit
   })
 }
 
+test "a decision stops at the rule whose condition divides by zero" with scenarios {
+  with_server(() => {
+    ann = enroll("ann")
+    expect practise(ann, "if 6 / a > 1 then pick\nalways wait", "opponent=idle").status() == 201
+    told = ann.get("/practice/1/matches/1/games/1/turns/1/robots/1")
+    expect told.int_at("steps.size") == 1 and told.int_at("steps.0.line") == 1
+    expect told.text_at("steps.0.verdict") == "One of its conditions couldn't be worked out."
+    expect told.text_at("outcome") == "Lost this turn, because it divided by zero."
+  })
+}
+
 test "what isn't allowed is refused, and takes no number" with scenarios {
   with_server(() => {
     (ann, _) = (enroll("ann"), enter("bo", sample))
@@ -88,6 +99,14 @@ test "what isn't allowed is refused, and takes no number" with scenarios {
 
     expect practise(ann, sample, "field=9999&matches=1").int_at("practice") == 1
     expect practise(ann, idler, "field=9990").int_at("matches.9.field") == 9_999
+  })
+}
+
+test "a name that the query doesn't know is ignored" with scenarios {
+  with_server(() => {
+    reply = practise(enter("ann", sample), "always wait", "oponent=saved&match=3")
+    expect reply.status() == 201 and reply.text_at("opponent") == "forager"
+    expect reply.int_at("matches.size") == 10
   })
 }
 

@@ -1,5 +1,5 @@
 import server/scenarios { kill, start }
-import ./classroom { enter, log_in, play_night, with_server }
+import ./classroom { enter, id_of, log_in, play_night, with_server }
 import ./parser { parse }
 import ./samples { forager, idler, wanderer }
 
@@ -27,6 +27,36 @@ test "each student's replays end with their score, whatever has changed since" w
       expect teacher.get("/students/{id}{path}").body == ann.get(path).body
       expect bo.get("/students/{id}{path}").status() == 403
     }
+  })
+}
+
+test "a bye has a result, but no replay" with scenarios {
+  with_server(() => {
+    (students, teacher) = (["ann", "bo", "cy"].map(name => enter(name, idler)), log_in("teacher"))
+    play_night(teacher)
+    resting = students.first_where(each => each.get("/results/1").text_at("result") == "bye")
+      else panic("one of three has the bye")
+
+    result = resting.get("/results/1")
+    expect result.status() == 200
+    for path in ["/results/1/games/1", "/results/1/games/1/turns/1/robots/1"] {
+      expect resting.get(path).status() == 404
+      expect teacher.get("/students/{result.text_at("id")}{path}").status() == 404
+    }
+  })
+}
+
+test "a replay outlasts the opponent's removal, but not their name" with scenarios {
+  with_server(() => {
+    (ann, _, teacher) = (enter("ann", forager), enter("bo", wanderer), log_in("teacher"))
+    play_night(teacher)
+    (replay, his) = (ann.get("/results/1/games/1"), "/students/{id_of(teacher, "bo")}")
+    expect replay.text_at("opponent") == "bo"
+
+    expect teacher.delete(his).status() == 204
+    expect ann.get("/results/1/games/1").body
+      == replay.body.replace(`"opponent":"bo"`, `"opponent":"a former student"`)
+    expect teacher.get("{his}/results/1/games/1").status() == 404
   })
 }
 

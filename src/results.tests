@@ -112,6 +112,28 @@ test "results come in pages, newest first, and outlast the opponent's removal" w
   })
 }
 
+test "nights come in pages too, and a page has 1 to 200" with scenarios {
+  with_server(() => {
+    (ann, _, teacher) = (enter("ann", idler), enter("bo", idler), log_in("teacher"))
+    for _ in 0..3 { play_night(teacher) }
+
+    page = teacher.get("/nights?limit=2")
+    expect page.int_at("nights.size") == 2
+    for row, night in [3, 2] {
+      expect page.int_at("nights.{row}.night") == night and page.int_at("nights.{row}.matches") == 1
+    }
+
+    rest = teacher.get("/nights?from={page.text_at("next")}")
+    expect rest.int_at("nights.size") == 1 and rest.int_at("nights.0.night") == 1
+    expect json.parse(rest.body).root().get("next") is none
+
+    for (limit, status) in [(0, 400), (201, 400), (200, 200)] {
+      expect teacher.get("/nights?limit={limit}").status() == status
+      expect ann.get("/results?limit={limit}").status() == status
+    }
+  })
+}
+
 // Text that's pasted from a web page or a word processor has these.
 test "a line that only looks blank costs a student nothing" with scenarios {
   space = each("\u{a0}", "\u{3000}", "\u{b}", "\u{200b}", "\u{feff}")

@@ -343,6 +343,21 @@ test "the outlook follows who has a program in, and gives the first reason to wa
   })
 }
 
+test "a repeat under an idempotency key gets the first outlook, though it has changed"
+    with scenarios {
+  with_server(() => {
+    teacher = class_of(["ann", "bo", "cy", "di"])
+    repeating = teacher.with_header("idempotency-key", "lesson")
+    body = body_of([id_of(teacher, "ann"), id_of(teacher, "bo")])
+    expect repeating.put("/showcase", body).text_at("outlook") == "meets"
+
+    withdraw(log_in("bo"))
+    repeat = repeating.put("/showcase", body)
+    expect repeat.status() == 200 and repeat.text_at("outlook") == "meets"
+    expect outlook(teacher) == "no_program"
+  })
+}
+
 test "a showcase is drawn just when its outlook was to meet, even in the middle of the night before" (
   seed: Int,
 ) with scenarios {
