@@ -1,13 +1,17 @@
 import tasks
 import server/scenarios { TestClient, kill, start }
-import ./classroom { ask_to_join, ask_to_log_in, enroll, enter, pick_showcase, with_server }
+import ./classroom {
+  Login, ask_to_join, ask_to_log_in, enroll, enter, id_of, pick_showcase, remove, usual_login,
+  with_server,
+}
 import ./main
 import ./samples { idler }
 
 test "joining takes the class code, and outlasts a crash" with scenarios {
   with_server(() => {
     expect ask_to_join("bo").status() == 201
-    expect ask_to_join("ann").status() == 201
+    joined = ask_to_join("ann")
+    expect joined.status() == 201
     expect ask_to_join("cy", class_code: "").status() == 403
     expect ask_to_join("ann", class_code: "a guess").status() == 403
 
@@ -15,6 +19,7 @@ test "joining takes the class code, and outlasts a crash" with scenarios {
     start([])
     class = classroom.log_in("teacher").get("/students")
     expect class.int_at("students.size") == 2 and class.text_at("students.0.name") == "ann"
+    expect joined.text_at("id") == id_of(classroom.log_in("teacher"), "ann")
   })
 }
 
@@ -29,7 +34,7 @@ test "when two students ask for one name, only one gets it" with scenarios {
 test "only the teacher removes a student, who is then signed out" with scenarios {
   with_server(() => {
     (teacher, ann) = (classroom.log_in("teacher"), enroll("ann"))
-    id = teacher.get("/students").text_at("students.0.id")
+    id = id_of(teacher, "ann")
     expect ann.delete("/students/{id}").status() == 403
     expect teacher.delete("/students/{id}").status() == 204
     expect teacher.delete("/students/{id}").status() == 404
@@ -41,7 +46,7 @@ test "only the teacher removes a student, who is then signed out" with scenarios
 test "logging out ends that token, and not the student's others" with scenarios {
   with_server(() => {
     first = enter("ann", idler)
-    second = scenarios.as_user("ann").with_login(ask_to_log_in("ANN", "ann password"))
+    second = Login { ..usual_login("ann"), name: "ANN" }.client()
     expect first.post("/logout", "").status() == 204
     expect first.get("/program").status() == 401 and second.get("/program").status() == 200
   })
@@ -60,15 +65,9 @@ test "a new class code shuts out the old one, and not those who have joined" wit
   })
 }
 
-data Login { name: Text, password: Text }
-
-const first_login = Login { name: "teacher", password: "teacher password" }
+const first_login = usual_login("teacher")
 
 fn Login.status(self) -> Int { ask_to_log_in(@name, @password).status() }
-
-fn Login.token(self) -> TestClient {
-  scenarios.as_user(@name).with_login(ask_to_log_in(@name, @password))
-}
 
 fn restart_as(login: Login) {
   kill()
@@ -77,7 +76,7 @@ fn restart_as(login: Login) {
 
 test "a new name or password for the teacher ends every earlier login and token" with scenarios {
   with_server(() => {
-    var earlier: List<(Login, TestClient)> = [(first_login, first_login.token())]
+    var earlier: List<(Login, TestClient)> = [(first_login, first_login.client())]
     (teacher, ann, _) = (earlier[0].1, enter("ann", idler), enter("bo", idler))
     pick_showcase(teacher, "ann", "bo")
     showcase = teacher.get("/showcase").body
@@ -94,8 +93,8 @@ test "a new name or password for the teacher ends every earlier login and token"
         expect was.status() == 401 and token.get("/students").status() == 401
       }
 
-      earlier.push((login, login.token()))
-      expect login.token().get("/showcase").body == showcase
+      earlier.push((login, login.client()))
+      expect login.client().get("/showcase").body == showcase
       expect ann.get("/program").text_at("source") == idler
       expect scenarios.count_writes_containing(login.password) == 0
     }
@@ -104,7 +103,7 @@ test "a new name or password for the teacher ends every earlier login and token"
 
 test "missing or unusable settings, or a student's name, change no account" with scenarios {
   with_server(() => {
-    (ann, teacher) = (enroll("ann"), first_login.token())
+    (ann, teacher) = (enroll("ann"), first_login.client())
     for login in [
       Login { name: "", password: "" },
       Login { name: "teacher", password: "x" },
@@ -161,7 +160,7 @@ fn Accounts.take_step(edit self, step: Step) {
       }
 
       if is_usable and given != @login {
-        @ended_tokens.push(replace(edit @token, given.token()))
+        @ended_tokens.push(replace(edit @token, given.client()))
         @login = given
       }
     }
@@ -171,24 +170,27 @@ fn Accounts.take_step(edit self, step: Step) {
       expect ask_to_join(wanted).status() == if is_free { 201 } else { 409 }
       if is_free { @students.push(wanted) }
     }
-    :remove_newest => if @students.pop() is some(name) {
-      expect @token.delete("/students/{classroom.id_of(@token, name)}").status() == 204
-    }
+    :remove_newest => if @students.pop() is some(name) { remove(@token, name) }
   }
 }
 
 fn expect_one_teacher_throughout(steps: [Step]) {
-  var model = Accounts { login: first_login, token: first_login.token(), ever_given: [first_login] }
+  var model = Accounts {
+    login: first_login,
+    token: first_login.client(),
+    ever_given: [first_login],
+  }
+
   for step in steps {
     model.take_step(step)
-    for teacher in [model.token, model.login.token()] {
+    for teacher in [model.token, model.login.client()] {
       expect teacher.get("/students").int_at("students.size") == model.students.size
     }
 
     for token in model.ended_tokens { expect token.get("/students").status() == 401 }
 
-    students = model.students.map(name => Login { name, password: "{name} password" })
-    for login in students { expect login.token().get("/students").status() == 403 }
+    students = model.students.map(name => usual_login(name))
+    for login in students { expect login.client().get("/students").status() == 403 }
     for login in model.ever_given {
       if login != model.login and not students.has(login) { expect login.status() == 401 }
     }
@@ -238,9 +240,9 @@ test "whatever fails as it starts, a server never runs with the login that it wa
   set_time_limit(5m)
   login = Login { name: "tutor", password: "another long password" }
   with_server(() => {
-    leaked = first_login.token()
+    leaked = first_login.client()
     simulate(() => restart_as(login))
     expect first_login.status() == 401 and leaked.get("/students").status() == 401
-    expect login.token().get("/students").status() == 200
+    expect login.client().get("/students").status() == 200
   })
 }

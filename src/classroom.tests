@@ -17,7 +17,7 @@ pub fn with_server_in(time_zone: Str, scene: fn()) {
 }
 
 pub fn ask_to_join(name: Str, class_code: Str = "blackberry-jam") -> Reply {
-  form = json.object().put("name", name).put("password", "{name} password")
+  form = json.object().put("name", name).put("password", usual_login(name).password)
   anonymous().post("/join", form.put("class_code", class_code).finish())
 }
 
@@ -27,9 +27,16 @@ pub fn ask_to_log_in(name: Str, password: Str) -> Reply {
   anonymous().post("/login", json.object().put("name", name).put("password", password).finish())
 }
 
-pub fn log_in(name: Str) -> TestClient {
-  as_user(name).with_login(ask_to_log_in(name, "{name} password"))
+pub data Login { name: Text, password: Text }
+
+// The login of the usual teacher, or of a student who joined by `ask_to_join`.
+pub fn usual_login(name: Str) -> Login { Login { name, password: "{name} password" } }
+
+pub fn Login.client(self) -> TestClient {
+  as_user(@name).with_login(ask_to_log_in(@name, @password))
 }
+
+pub fn log_in(name: Str) -> TestClient { usual_login(name).client() }
 
 pub fn enter(name: Str, source: Str) -> TestClient {
   student = enroll(name)
@@ -53,11 +60,26 @@ pub fn play_night(teacher: TestClient) {
   scenarios.wait(3s)
 }
 
+// The rows of a list in a reply, each of which can be read as a reply is.
+pub fn rows_of(reply: Reply, list: Str) -> List<Reply> {
+  List.filled_by(reply.int_at("{list}.size"), at => {
+    Reply { end: reply.end, body: reply.json_at("{list}.{at}") }
+  })
+}
+
 pub fn id_of(teacher: TestClient, name: Str) -> Text {
-  class = teacher.get("/students")
-  rows = List.filled_by(class.int_at("students.size"), row => "students.{row}")
-  found = rows.first_where(row => class.text_at("{row}.name") == name) else panic("no such student")
-  class.text_at("{found}.id")
+  class = rows_of(teacher.get("/students"), "students")
+  found = class.first_where(row => row.text_at("name") == name) else panic("no such student")
+  found.text_at("id")
+}
+
+// The teacher's report on each student who was entered that night, in order of name.
+pub fn reports_of(teacher: TestClient, night: Int) -> List<Reply> {
+  rows_of(teacher.get("/nights/{night}"), "students")
+}
+
+pub fn remove(teacher: TestClient, name: Str) {
+  expect teacher.delete("/students/{id_of(teacher, name)}").status() == 204
 }
 
 pub fn pick_showcase(teacher: TestClient, one: Str, other: Str) {

@@ -1,7 +1,9 @@
 import tasks
 import server/private_rows { Private }
 import server/scenarios { TestClient, day, kill, move_clock, start, wait }
-import ./classroom { enroll, enter, log_in, play_night, with_server, with_server_in }
+import ./classroom {
+  enroll, enter, id_of, log_in, play_night, reports_of, rows_of, with_server, with_server_in,
+}
 import ./contest { Showing }
 import ./history { Progress }
 import ./samples { forager, idler }
@@ -9,11 +11,9 @@ import ./state { Showcase, Submission }
 
 // Each row is a name, and then points, wins, draws, losses and byes.
 fn table_of(client: TestClient) -> List<Text> {
-  reply = client.get("/standings")
-  List.filled_by(reply.int_at("standings.size"), row => {
-    columns = ["name", "points", "won", "drew", "lost", "byes"]
-    columns.map(column => reply.text_at("standings.{row}.{column}")).join(" ")
-  })
+  columns = ["name", "points", "won", "drew", "lost", "byes"]
+  rows_of(client.get("/standings"), "standings")
+    .map(row => { columns.map(column => row.text_at(column)).join(" ") })
 }
 
 test "a night is played at two in the class's time zone, by those who have a program"
@@ -128,7 +128,7 @@ test "a night starts cleanly while students change their programs" with scenario
 test "until its match is played, a night has no replay and can't be followed" with scenarios {
   with_server(() => {
     (ann, _, teacher) = (enter("ann", forager), enter("bo", idler), log_in("teacher"))
-    id = teacher.get("/students").text_at("students.0.id")
+    id = id_of(teacher, "ann")
     replays = ["/results/1/games/1", "/results/1/games/2/turns/1/robots/1"]
 
     // The teacher asks twice at once, and the match's score takes a while to save.
@@ -180,12 +180,11 @@ test "a night that was cut short is finished before the next is drawn from its r
     wait(2m)
 
     // Winners meet winners, apart from one if their number is odd.
-    (first, second) = (teacher.get("/nights/1"), teacher.get("/nights/2"))
-    rows = List.filled_by(16, row => "students.{row}")
-    winners = rows.filter(row => first.text_at("{row}.result") == "won")
-    names = winners.map(row => first.text_at("{row}.name"))
-    expect winners.size >= 4
-    expect winners.count(row => not names.has(second.text_at("{row}.opponent"))) == winners.size % 2
+    won = reports_of(teacher, 1).filter(row => row.text_at("result") == "won")
+    winners = won.map(row => row.text_at("name"))
+    next = reports_of(teacher, 2).filter(row => winners.has(row.text_at("name")))
+    expect winners.size >= 4 and next.size == winners.size
+    expect next.count(row => not winners.has(row.text_at("opponent"))) == winners.size % 2
     expect teacher.get("/nights").int_at("nights.size") == 2
   })
 }

@@ -1,6 +1,8 @@
 import tasks
 import server/scenarios { Reply, TestClient, kill, start, wait }
-import ./classroom { enroll, enter, log_in, play_night, practise, submit, with_server, withdraw }
+import ./classroom {
+  enroll, enter, id_of, log_in, play_night, practise, submit, with_server, withdraw,
+}
 import ./samples { idler }
 
 const a_replay = "/matches/1/games/2"
@@ -190,7 +192,7 @@ test "only its student and the teacher see a practice, until the student is remo
     with scenarios {
   with_server(() => {
     (ann, bo, cy, teacher) = (enroll("ann"), enroll("bo"), enroll("cy"), log_in("teacher"))
-    hers = "/students/{teacher.get("/students").text_at("students.0.id")}"
+    hers = "/students/{id_of(teacher, "ann")}"
     for student in [ann, cy] { _ = practise(student, sample, "matches=1") }
 
     paths: List<Text> = [
@@ -368,7 +370,7 @@ test "a student who is removed as they practise leaves no practice behind" with 
   set_time_limit(5m)
   with_server(() => {
     (ann, teacher) = (enroll("ann"), log_in("teacher"))
-    id = teacher.get("/students").text_at("students.0.id")
+    id = id_of(teacher, "ann")
     statuses = simulate(only: [], () => tasks.map_index(2, task => match task {
       0 => practise(ann, idler, "opponent=idle&matches=1").status()
       else => teacher.delete("/students/{id}").status()

@@ -1,5 +1,5 @@
 import server/scenarios { kill, start }
-import ./classroom { enroll, enter, log_in, practise, with_server }
+import ./classroom { enroll, enter, id_of, log_in, practise, with_server }
 
 test "a program is saved with its problems, replaced and withdrawn" with scenarios {
   with_server(() => {
@@ -37,7 +37,7 @@ test "the teacher reads programs but has none, and a student reads only their ow
   with_server(() => {
     (teacher, ann, bo) = (log_in("teacher"), enroll("ann"), enroll("bo"))
     _ = ann.put("/program", "always pick", :text)
-    id = teacher.get("/students").text_at("students.0.id")
+    id = id_of(teacher, "ann")
 
     expect teacher.get("/students/{id}/program").text_at("source") == "always pick"
     expect teacher.put("/program", "always pick", :text).status() == 403

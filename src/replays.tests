@@ -22,7 +22,7 @@ test "each student's replays end with their score, whatever has changed since" w
       }
     }
 
-    id = teacher.get("/students").text_at("students.0.id")
+    id = id_of(teacher, "ann")
     for path in ["/results/1/games/2", "/results/1/games/2/turns/9/robots/3"] {
       expect teacher.get("/students/{id}{path}").body == ann.get(path).body
       expect bo.get("/students/{id}{path}").status() == 403
@@ -251,7 +251,7 @@ test "a replay shows the start of a long rule, and the other replies show it who
     (ann, _, teacher) = (enter("ann", source), enter("bo", "always wait"), log_in("teacher"))
     play_night(teacher)
 
-    id = teacher.get("/students").text_at("students.0.id")
+    id = id_of(teacher, "ann")
     for (reader, root) in [(ann, ""), (teacher, "/students/{id}")] {
       for number in 1..=2 {
         path = "{root}/results/1/games/{number}"
@@ -317,7 +317,7 @@ test "a decision shows the home that the robots are standing on" with scenarios 
     (ann, _, teacher) = (enter("ann", "always wait"), enter("bo", "always wait"), log_in("teacher"))
     play_night(teacher)
 
-    id = teacher.get("/students").text_at("students.0.id")
+    id = id_of(teacher, "ann")
     for (reader, root) in [(ann, ""), (teacher, "/students/{id}")] {
       for number in 1..=2 {
         reply = reader.get("{root}/results/1/games/{number}/turns/1/robots/2")

@@ -1,5 +1,5 @@
 import server/scenarios { TestClient, day, kill, start, wait }
-import ./classroom { enroll, enter, log_in, play_night, practise, with_server }
+import ./classroom { enroll, enter, log_in, play_night, practise, remove, with_server }
 import ./samples { forager, idler }
 
 const muddled = """
@@ -101,7 +101,7 @@ test "results come in pages, newest first, and outlast the opponent's removal" w
   with_server(() => {
     (ann, _, teacher) = (enter("ann", idler), enter("bo", idler), log_in("teacher"))
     for _ in 0..3 { play_night(teacher) }
-    _ = teacher.delete("/students/{teacher.get("/students").text_at("students.1.id")}")
+    remove(teacher, "bo")
 
     page = ann.get("/results?limit=2")
     expect page.int_at("results.0.night") == 3 and page.int_at("results.size") == 2

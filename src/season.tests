@@ -2,7 +2,9 @@
 // happened, which is kept from the teacher's reports alone.
 import random
 import server/scenarios { TestClient, day, kill, start, wait }
-import ./classroom { ask_to_join, enroll, enter, log_in, play_night, submit, with_server, withdraw }
+import ./classroom {
+  enroll, enter, id_of, log_in, play_night, remove, reports_of, submit, with_server, withdraw,
+}
 import ./samples { forager, idler, wanderer }
 import ./tutte
 
@@ -10,7 +12,7 @@ data Pupil {
   id: Text,
   name: Text,
   client: TestClient,
-  has_program: Bool = false,
+  has_program: Bool = true,
   points: Int = 0,
   results: List<Text> = [],    // one for each night that they were entered in
   opponents: List<Text> = [],  // by id, since a name can be taken again
@@ -25,23 +27,6 @@ const parts_of_a_point = 12_252_240
 
 fn Pupil.points_a_night(self) -> Int {
   if @results.is_empty() { 0 } else { @points * parts_of_a_point / @results.size }
-}
-
-fn Pupil.submit(edit self, source: Str) {
-  expect @client.put("/program", source, :text).status() == 200
-  @has_program = true
-}
-
-fn join(name: Str, source: Str) -> Pupil {
-  reply = ask_to_join(name)
-  var pupil = Pupil {
-    id: reply.text_at("id"),
-    name,
-    client: scenarios.as_user(name).with_login(reply),
-  }
-
-  pupil.submit(source)
-  pupil
 }
 
 fn fewest_rematches(pupils: [Pupil]) -> Int {
@@ -92,16 +77,16 @@ fn expect_fair_pairs(entered: [Pupil], take seats: List<(Pupil, Pupil)>) {
   }
 }
 
-// Checks a night's report, and adds it to the class's records.
-fn review(edit class: List<Pupil>, report: scenarios.Reply) {
+// Checks a night's reports, and adds them to the class's records.
+fn review(edit class: List<Pupil>, reports: [scenarios.Reply]) {
   entered = class.filter(pupil => pupil.has_program).sorted_by(pupil => pupil.name[..])
-  expect report.int_at("students.size") == entered.size
+  expect reports.size == entered.size
 
   var seats = List<(Pupil, Pupil)>()
   for row, entrant in entered {
-    expect report.text_at("students.{row}.id") == entrant.id
+    expect reports[row].text_at("id") == entrant.id
     edit pupil = class.first_where(each => each.id == entrant.id) else panic("they're in the class")
-    result = report.text_at("students.{row}.result")
+    result = reports[row].text_at("result")
     pupil.results.push(result)
     if result == "bye" {
       expect_fair_bye(entered, entrant)
@@ -109,7 +94,7 @@ fn review(edit class: List<Pupil>, report: scenarios.Reply) {
       continue
     }
 
-    name = report.text_at("students.{row}.opponent")
+    name = reports[row].text_at("opponent")
     opponent = entered.first_where(each => each.name == name) else panic("they weren't entered")
     seats.push((entrant, opponent))
     pupil.opponents.push(opponent.id)
@@ -122,14 +107,19 @@ fn review(edit class: List<Pupil>, report: scenarios.Reply) {
 // Someone joins, sits out, comes back or is removed.
 fn change_class(edit class: List<Pupil>, teacher: TestClient, edit rng: random.Rng, names: Size) {
   (name, source) = ("student{rng.below(names)}", [forager, wanderer, idler][rng.below(3)])
-  at = class.find_where(pupil => pupil.name == name) else return class.push(join(name, source))
+  at = class.find_where(pupil => pupil.name == name) else {
+    client = enter(name, source)
+    return class.push(Pupil { id: id_of(teacher, name), name, client })
+  }
+
   if rng.chance(0.1) {
-    expect teacher.delete("/students/{class.remove(at).id}").status() == 204
+    remove(teacher, class.remove(at).name)
   } else if class[at].has_program and rng.chance(0.3) {
-    expect class[at].client.delete("/program").status() == 204
+    withdraw(class[at].client)
     class[at].has_program = false
   } else {
-    class[at].submit(source)
+    submit(class[at].client, source)
+    class[at].has_program = true
   }
 }
 
@@ -152,7 +142,7 @@ test "a season is paired fairly as students join late, sit out and are removed" 
       if evening % 6 == 5 { wait(day) } else if is_played { play_night(teacher) }
       if is_played {
         night += 1
-        review(edit class, teacher.get("/nights/{night}"))
+        review(edit class, reports_of(teacher, night))
       }
 
       expect teacher.get("/nights").int_at("nights.size") == night
@@ -182,11 +172,9 @@ test "a newcomer is spared the bye, though they're last and it would cause no re
 fn next_byes(teacher: TestClient, count: Size) -> List<Text> {
   List.filled_by(count, _ => {
     play_night(teacher)
-    night = teacher.get("/nights").int_at("nights.0.night")
-    report = teacher.get("/nights/{night}")
-    rows = List.filled_by(report.int_at("students.size"), row => "students.{row}")
-    bye = rows.first_where(row => report.text_at("{row}.result") == "bye") else panic("no bye")
-    report.text_at("{bye}.name")
+    reports = reports_of(teacher, teacher.get("/nights").int_at("nights.0.night"))
+    bye = reports.first_where(row => row.text_at("result") == "bye") else panic("no bye")
+    bye.text_at("name")
   })
 }
 

@@ -2,7 +2,8 @@ import random
 import tasks
 import server/scenarios { TestClient, anonymous, day, kill, start, wait }
 import ./classroom {
-  enroll, enter, id_of, log_in, pick_showcase, play_night, submit, with_server, withdraw,
+  enroll, enter, id_of, log_in, pick_showcase, play_night, remove, reports_of, submit, with_server,
+  withdraw,
 }
 import ./samples { forager, idler }
 
@@ -13,10 +14,6 @@ fn picked(teacher: TestClient) -> Text? {
   reply = teacher.get("/showcase")
   if reply.status() == 404 { return none }
   "{reply.text_at("students.0.name")} and {reply.text_at("students.1.name")}"
-}
-
-fn remove(teacher: TestClient, name: Str) {
-  expect teacher.delete("/students/{id_of(teacher, name)}").status() == 204
 }
 
 test "a showcase is shown in the order given, and needs no programs" with scenarios {
@@ -88,13 +85,11 @@ test "removing either student cancels the showcase, and so can the teacher" with
 
 // A night's matches and its bye, in order of name, as in "ann-cy bo".
 fn draw_of(teacher: TestClient, night: Int) -> Text {
-  report = teacher.get("/nights/{night}")
-  rows = List.filled_by(report.int_at("students.size"), row => "students.{row}")
-  rows
+  reports_of(teacher, night)
     .filter_map(row => {
-      name = report.text_at("{row}.name")
-      if report.text_at("{row}.result") == "bye" { return some(name) }
-      opponent = report.text_at("{row}.opponent")
+      name = row.text_at("name")
+      if row.text_at("result") == "bye" { return some(name) }
+      opponent = row.text_at("opponent")
       if name < opponent { some("{name}-{opponent}") } else { none }
     })
     .join(" ")
