@@ -1,5 +1,5 @@
 import ./parser { parse }
-import ./samples { forager, mixed_up, wanderer }
+import ./samples { gatherer, mixed_up, wanderer }
 
 fn play(seed: Int, first: Str, second: Str) -> [Showing; 2] {
   Contest { seed, programs: [parse(first), parse(second)] }.play()
@@ -19,24 +19,24 @@ test "it makes no difference who starts on which side" (
 }
 
 test "a program draws with itself, though one side of the field is better" {
-  [first, second] = play(3, forager, forager)
+  [first, second] = play(3, gatherer, gatherer)
   expect result_for(first, second) == :drew and first.berries[0] != first.berries[1]
 }
 
 test "a better program wins" {
-  [first, second] = play(each(0..10), wanderer, forager)
+  [first, second] = play(each(0..10), wanderer, gatherer)
   expect result_for(first, second) == :lost and result_for(second, first) == :won
 }
 
 test "an endless program forfeits its turns, and its rival plays on" {
-  [endless, rival] = play(1, "always again", forager)
+  [endless, rival] = play(1, "always again", gatherer)
   expect endless.forfeits == 600 and endless.total() == 0
-  expect rival.forfeits == 0 and rival == play(1, "", forager)[1]
+  expect rival.forfeits == 0 and rival == play(1, "", gatherer)[1]
 }
 
 test "rules are counted over both games" {
   source = "if turn = 1 then wait\nif turn > 100 then pick\nif robot = 1 then fly\nalways drop"
-  expect play(1, forager, source)[1].usage == [
+  expect play(1, gatherer, source)[1].usage == [
     Usage { reached: 600, fired: 6 },
     Usage { reached: 594, fired: 0 },
     Usage { reached: 594, fired: 0, faulted: 594 },
@@ -50,8 +50,8 @@ test "a match goes the same way in every release" {
     if robot = 1 and see rival then move toward rival
     if dice = 6 then mark turn % 11, move east
     if chalk west > 7 then set a to a + 1, move north
-    {forager}
+    {gatherer}
     """
-  expect play(2027, forager, rival).map(showing => (showing.berries, showing.forfeits))
+  expect play(2027, gatherer, rival).map(showing => (showing.berries, showing.forfeits))
     == [([23, 20], 0), ([9, 12], 9)]
 }

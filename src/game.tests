@@ -65,9 +65,9 @@ test "a robot sees the field from its own side" {
 
 test "a game in which one robot is faulty goes just as if that robot had waited" {
   fault = each("again", "set a to 5, mark 4, set b to 1 / 0, pick", "mark 12, move east")
-  faulty = parse("if robot = 2 and dice > 2 then {fault}\n{samples.forager}")
-  waiting = parse("if robot = 2 and dice > 2 then wait\n{samples.forager}")
-  rival = parse(samples.forager)
+  faulty = parse("if robot = 2 and dice > 2 then {fault}\n{samples.gatherer}")
+  waiting = parse("if robot = 2 and dice > 2 then wait\n{samples.gatherer}")
+  rival = parse(samples.gatherer)
 
   var with_fault = Game(7), with_wait = Game(7), forfeits = 0
   while not with_fault.is_over() {

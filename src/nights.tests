@@ -6,7 +6,7 @@ import ./classroom {
 }
 import ./contest { Showing }
 import ./history { Progress }
-import ./samples { forager, idler }
+import ./samples { gatherer, idler }
 import ./state { Showcase, Submission }
 
 // Each row is a name, and then points, wins, draws, losses and byes.
@@ -19,7 +19,7 @@ fn table_of(client: TestClient) -> List<Text> {
 test "a night is played at two in the class's time zone, by those who have a program"
     with scenarios {
   with_server_in("America/New_York", () => {  // It's just after four in the morning there.
-    (ann, _, _) = (enter("ann", forager), enter("bo", "always fly"), enroll("cy"))
+    (ann, _, _) = (enter("ann", gatherer), enter("bo", "always fly"), enroll("cy"))
     wait(21h + 50m)
     expect table_of(ann) == ["ann 0 0 0 0 0", "bo 0 0 0 0 0", "cy 0 0 0 0 0"]
     wait(20m)
@@ -42,7 +42,7 @@ test "a server that was down for some nights plays one when it's back" with scen
 
 test "a lone student plays no night, and only the teacher starts an extra one" with scenarios {
   with_server(() => {
-    ann = enter("ann", forager)
+    ann = enter("ann", gatherer)
     expect log_in("teacher").post("/nights", "").text_at("error") == "too_few_programs"
     expect ann.post("/nights", "").status() == 403
     wait(day)
@@ -52,7 +52,7 @@ test "a lone student plays no night, and only the teacher starts an extra one" w
 
 test "three students each meet the others and take a bye in three nights" with scenarios {
   with_server(() => {
-    (ann, _, _) = (enter("ann", forager), enter("bo", "always again"), enter("cy", idler))
+    (ann, _, _) = (enter("ann", gatherer), enter("bo", "always again"), enter("cy", idler))
     teacher = log_in("teacher")
     for _ in 0..3 { play_night(teacher) }
     expect table_of(ann) == ["ann 5 2 0 0 1", "bo 2 0 1 1 1", "cy 2 0 1 1 1"]
@@ -61,7 +61,12 @@ test "three students each meet the others and take a bye in three nights" with s
 
 test "winners meet winners on the second night, and nobody meets twice" {
   var state = State {}, tx = saved_state.fake_tx("", Moment.epoch())
-  for (name, source) in [("ann", forager), ("bo", samples.wanderer), ("cy", ""), ("di", forager)] {
+  for (name, source) in [
+    ("ann", gatherer),
+    ("bo", samples.wanderer),
+    ("cy", ""),
+    ("di", gatherer),
+  ] {
     state.programs.put(name, Private(name, Submission { source }))
   }
 
@@ -127,7 +132,7 @@ test "a night starts cleanly while students change their programs" with scenario
 
 test "until its match is played, a night has no replay and can't be followed" with scenarios {
   with_server(() => {
-    (ann, _, teacher) = (enter("ann", forager), enter("bo", idler), log_in("teacher"))
+    (ann, _, teacher) = (enter("ann", gatherer), enter("bo", idler), log_in("teacher"))
     id = id_of(teacher, "ann")
     replays = ["/results/1/games/1", "/results/1/games/2/turns/1/robots/1"]
 
@@ -166,7 +171,7 @@ test "a night that was cut short is finished before the next is drawn from its r
   set_time_limit(2m)
   with_server(() => {
     for number in 0..16 {
-      _ = enter("student{number.zero_pad(2)}", "if turn > {100 - 5 * number} then wait\n{forager}")
+      _ = enter("student{number.zero_pad(2)}", "if turn > {100 - 5 * number} then wait\n{gatherer}")
     }
 
     // The server dies just after a night is drawn, and is down until the next is due.
@@ -194,7 +199,7 @@ test "a night from before editions keeps its reading of a program, and the next 
   state.nights.put(1, Night { started_at: tx.now, bye: none })
   state.matches.put((1, 0), Match { students: ["ann", "bo"], seed: 1, progress: :due(tx.now) })
   for name in ["ann", "bo"] {
-    program = Private(name, Submission { source: "\u{a0}\n{forager}" })
+    program = Private(name, Submission { source: "\u{a0}\n{gatherer}" })
     state.programs.put(name, program)
     state.entries.put((1, name), program)
   }

@@ -14,7 +14,7 @@ import ./main
 import ./nights
 import ./replays
 import ./results
-import ./samples { forager }
+import ./samples { gatherer }
 import ./state { database, Submission, teacher_role }
 
 fn save_any_program(caller: SignedIn<Text>, request: Request, body: http.Body) -> Response {
@@ -58,7 +58,7 @@ fn with_earlier_release(scene: fn()) { scenarios.run(either_main, settings: usua
 
 test "an empty program that's already saved still shows, plays and replays" with scenarios {
   with_earlier_release(() => {
-    (ann, _) = (enter("ann", ""), enter("bo", forager))
+    (ann, _) = (enter("ann", ""), enter("bo", gatherer))
     play_night(log_in("teacher"))
     paths = ["/results/1", "/results/1/games/1", "/results/1/games/2"]
     before = paths.map(path => (200, ann.get(path).body))
@@ -67,7 +67,7 @@ test "an empty program that's already saved still shows, plays and replays" with
     expect ann.get("/program").int_at("rule_count") == 0
     expect paths.map(path => ann.get(path)).map(reply => (reply.status(), copy reply.body))
       == before
-    expect practise(ann, forager, "opponent=saved").int_at("won") == 10
+    expect practise(ann, gatherer, "opponent=saved").int_at("won") == 10
 
     play_night(log_in("teacher"))
     for night in 1..=2 {
@@ -81,12 +81,12 @@ test "of the teachers that earlier starts added, only the one who's named is lef
   (named, other) = each(("teacher", "tutor"), ("tutor", "teacher"))
   with_earlier_release(() => {
     start(["TEACHER_NAME=tutor", "TEACHER_PASSWORD=tutor password"])
-    (ann, leaked) = (enter("ann", forager), log_in(other))
+    (ann, leaked) = (enter("ann", gatherer), log_in(other))
 
     start(["RELEASE=this", "TEACHER_NAME={named}", "TEACHER_PASSWORD={named} password"])
     expect leaked.get("/students").status() == 401
     expect classroom.ask_to_log_in(other, "{other} password").status() == 401
     expect log_in(named).get("/students").int_at("students.size") == 1
-    expect ann.get("/program").text_at("source") == forager
+    expect ann.get("/program").text_at("source") == gatherer
   })
 }

@@ -1,6 +1,6 @@
 import ./field
 import ./parser { parse }
-import ./samples { forager, mixed_up, wanderer }
+import ./samples { gatherer, mixed_up, wanderer }
 
 fn played(source: Source, rival: Source, first_field: FieldNumber, count: MatchNumber) -> Practice {
   var practice = Practice([source, rival], :saved, first_field)
@@ -36,7 +36,7 @@ test "a practice's matches go as a night's would on those fields, and its usage 
 // If this fails, kept practices won't replay as they were scored.
 test "a field's number gives the same match in every release" {
   scores = [1, 9_999].map(field => {
-    played(forager, wanderer, field, 1).matches[0].map(showing => showing.berries)
+    played(gatherer, wanderer, field, 1).matches[0].map(showing => showing.berries)
   })
 
   expect scores == [[[40, 40], [14, 16]], [[18, 39], [10, 1]]]

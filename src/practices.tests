@@ -140,7 +140,7 @@ test "the list has each practice's totals, newest first" with scenarios {
     expect ann.get("/practice").body == `{"practices":[]}`
 
     _ = practise(ann, idler, "opponent=idle&matches=2&field=5")
-    scores = report_in(practise(ann, samples.forager, "matches=8")).matches.map(each => each.score)
+    scores = report_in(practise(ann, samples.gatherer, "matches=8")).matches.map(each => each.score)
     mine = scores.map(score => score.berries.sum())
     theirs = scores.map(score => score.opponent_berries.sum())
     margins = List.filled_by(8, at => mine[at] - theirs[at])

@@ -1,12 +1,12 @@
 import server/scenarios { kill, start }
 import ./classroom { enter, id_of, log_in, play_night, with_server }
 import ./parser { parse }
-import ./samples { forager, idler, wanderer }
+import ./samples { gatherer, idler, wanderer }
 
 test "each student's replays end with their score, whatever has changed since" with scenarios {
   set_time_limit(2m)
   with_server(() => {
-    (ann, bo, teacher) = (enter("ann", forager), enter("bo", wanderer), log_in("teacher"))
+    (ann, bo, teacher) = (enter("ann", gatherer), enter("bo", wanderer), log_in("teacher"))
     play_night(teacher)
     _ = ann.put("/program", "always wait", :text)
     kill()
@@ -48,7 +48,7 @@ test "a bye has a result, but no replay" with scenarios {
 
 test "a replay outlasts the opponent's removal, but not their name" with scenarios {
   with_server(() => {
-    (ann, _, teacher) = (enter("ann", forager), enter("bo", wanderer), log_in("teacher"))
+    (ann, _, teacher) = (enter("ann", gatherer), enter("bo", wanderer), log_in("teacher"))
     play_night(teacher)
     (replay, his) = (ann.get("/results/1/games/1"), "/students/{id_of(teacher, "bo")}")
     expect replay.text_at("opponent") == "bo"
@@ -140,7 +140,7 @@ test "why a rule never ran is what the replays show" (
   seat: Seat,
 ) {
   // This is never true, and divides by zero if a robot gets to it with nothing in its basket.
-  source = samples.mixed_up(above).replace(forager, "if 9 / carrying = 2 then pick\n{forager}")
+  source = samples.mixed_up(above).replace(gatherer, "if 9 / carrying = 2 then pick\n{gatherer}")
   contest = Contest { seed, programs: [parse(source), parse(samples.mixed_up(above))] }
   (program, scored) = (contest.programs[Int(seat)], contest.play())
   var moves = List<Move>()
@@ -155,7 +155,7 @@ test "why a rule never ran is what the replays show" (
 }
 
 test "a replay that wouldn't match its score isn't shown" {
-  contest = Contest { seed: 1, programs: [parse(forager), parse("")] }
+  contest = Contest { seed: 1, programs: [parse(gatherer), parse("")] }
   var scored = contest.play()
   scored[1].berries[0] = 1
   recording = Recording { contest, number: 1, seat: :first, opponent: "bo", scored }
@@ -165,7 +165,7 @@ test "a replay that wouldn't match its score isn't shown" {
 // All that Bo can be shown of one game against this program.
 fn shown_to_bo(rival: Str, seat: Seat, number: GameNumber) -> (Replay, List<Explanation>) {
   var programs = [parse(rival), parse(rival)]
-  programs[Int(seat)] = parse("if see chalk then move north\n{forager}")
+  programs[Int(seat)] = parse("if see chalk then move north\n{gatherer}")
   contest = Contest { seed: 5, programs }
   recording = Recording { contest, number, seat, opponent: "ann", scored: contest.play() }
   (recording.replay(), List.filled_by(9, at => recording.explanation(at * 10 + 1, at % 3 + 1)))
@@ -196,7 +196,7 @@ test "a rival's rules, numbers, chalk and forfeits show in no replay, on any fie
   rival = "if dice = 1 then wait\n{rules}"
 
   // Bo's robots follow Ann's, so that they're often where she has chalked.
-  spy = "if see chalk then move north\nif see rival then move toward rival\n{forager}"
+  spy = "if see chalk then move north\nif see rival then move toward rival\n{gatherer}"
   shown = [rival, disguised(rival)].map(source => {
     var programs = [parse(source), parse(source)]
     programs[Int(seat)] = parse(spy)
@@ -388,8 +388,8 @@ test "a decision's ground is the field around the robot as its turn began, from 
 }
 
 test "a practice's replay is a night's on that field, with the student west in game 1" {
-  row = Practice([forager, wanderer], :saved, 7).after_next_match()
-  contest = Contest { seed: 7, programs: [parse(forager), parse(wanderer)] }
+  row = Practice([gatherer, wanderer], :saved, 7).after_next_match()
+  contest = Contest { seed: 7, programs: [parse(gatherer), parse(wanderer)] }
   number = each(1..=2)
   night = Recording { contest, number, seat: :first, opponent: "saved", scored: contest.play() }
   practised = find_in_practice(row, 1, number)

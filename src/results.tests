@@ -1,6 +1,6 @@
 import server/scenarios { TestClient, day, kill, start, wait }
 import ./classroom { enroll, enter, log_in, play_night, practise, remove, with_server }
-import ./samples { forager, idler }
+import ./samples { gatherer, idler }
 
 const muddled = """
   # Bo's first try
@@ -67,7 +67,7 @@ test "a rule that never ran went wrong if its conditions lost a turn" with scena
 
 test "both students see one result, for the programs as they were that night" with scenarios {
   with_server(() => {
-    (ann, bo) = (enter("ann", forager), enter("bo", samples.wanderer))
+    (ann, bo) = (enter("ann", gatherer), enter("bo", samples.wanderer))
     wait(day)
     _ = ann.put("/program", "always fly", :text)
 
@@ -75,7 +75,7 @@ test "both students see one result, for the programs as they were that night" wi
     expect hers.text_at("result") == "won" and his.text_at("result") == "lost"
     expect hers.text_at("opponent") == "bo" and his.text_at("opponent") == "ann"
     expect hers.json_at("score.berries") == his.json_at("score.opponent_berries")
-    expect hers.text_at("source") == forager and hers.int_at("problems.size") == 0
+    expect hers.text_at("source") == gatherer and hers.int_at("problems.size") == 0
   })
 }
 
@@ -137,9 +137,9 @@ test "nights come in pages too, and a page has 1 to 200" with scenarios {
 // Text that's pasted from a web page or a word processor has these.
 test "a line that only looks blank costs a student nothing" with scenarios {
   space = each("\u{a0}", "\u{3000}", "\u{b}", "\u{200b}", "\u{feff}")
-  pasted = "# Mine\n{space}\n{space} {space}# An indented comment\n{forager}"
+  pasted = "# Mine\n{space}\n{space} {space}# An indented comment\n{gatherer}"
   with_server(() => {
-    (ann, _) = (enter("ann", pasted), enter("bo", forager))
+    (ann, _) = (enter("ann", pasted), enter("bo", gatherer))
     play_night(log_in("teacher"))
 
     result = ann.get("/results/1")

@@ -1,6 +1,6 @@
 // Programs for tests to play with.
 
-pub const forager = """
+pub const gatherer = """
   if here is home and carrying > 0 then drop
   if bumped then move randomly
   if carrying = 3 then move toward home
@@ -48,5 +48,5 @@ pub fn mixed_up(picks: [(u8, u8)]) -> Text {
     "if {conditions[condition % 12]} then {actions[action % 14]}\n"
   })
 
-  rules.join("") + forager
+  rules.join("") + gatherer
 }

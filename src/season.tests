@@ -5,7 +5,7 @@ import server/scenarios { TestClient, day, kill, start, wait }
 import ./classroom {
   enroll, enter, id_of, log_in, play_night, remove, reports_of, submit, with_server, withdraw,
 }
-import ./samples { forager, idler, wanderer }
+import ./samples { gatherer, idler, wanderer }
 import ./tutte
 
 data Pupil {
@@ -106,7 +106,7 @@ fn review(edit class: List<Pupil>, reports: [scenarios.Reply]) {
 
 // Someone joins, sits out, comes back or is removed.
 fn change_class(edit class: List<Pupil>, teacher: TestClient, edit rng: random.Rng, names: Size) {
-  (name, source) = ("student{rng.below(names)}", [forager, wanderer, idler][rng.below(3)])
+  (name, source) = ("student{rng.below(names)}", [gatherer, wanderer, idler][rng.below(3)])
   at = class.find_where(pupil => pupil.name == name) else {
     client = enter(name, source)
     return class.push(Pupil { id: id_of(teacher, name), name, client })
@@ -226,7 +226,7 @@ test "whoever has played most is passed over if their bye would make a rematch" 
     teacher = log_in("teacher")
     (ann, bo, cy, zed) = (enroll("ann"), enroll("bo"), enroll("cy"), enroll("zed"))
     arrange(teacher, ann, idler, zed, nights: 3)
-    arrange(teacher, bo, forager, cy, nights: 1)
+    arrange(teacher, bo, gatherer, cy, nights: 1)
 
     for student in [ann, bo, cy] { submit(student, idler) }
     expect next_byes(teacher, 1) == ["cy"]
@@ -242,8 +242,8 @@ test "students are paired by points a night, though the standings go by points i
     records = [("ann", 4, 0), ("bo", 3, 3), ("cy", 2, 4), ("di", 1, 0)]
     students = records.map(((name, wins, losses)) => {
       student = enroll(name)
-      arrange(teacher, student, forager, zed, wins)
-      arrange(teacher, zed, forager, student, losses)
+      arrange(teacher, student, gatherer, zed, wins)
+      arrange(teacher, zed, gatherer, student, losses)
       student
     })
 

@@ -5,7 +5,7 @@ import ./classroom {
   enroll, enter, id_of, log_in, pick_showcase, play_night, remove, reports_of, submit, with_server,
   withdraw,
 }
-import ./samples { forager, idler }
+import ./samples { gatherer, idler }
 
 fn body_of(ids: List<Text>) -> Text { json.object().put("students", ids).finish() }
 
@@ -104,7 +104,7 @@ fn class_of(names: [Str]) -> TestClient {
 test "the two meet on the next night, in a match that counts" with scenarios {
   is_scheduled = each(false, true)
   with_server(() => {
-    (_, teacher) = (enter("ann", forager), class_of(["bo", "cy", "di"]))
+    (_, teacher) = (enter("ann", gatherer), class_of(["bo", "cy", "di"]))
     pick_showcase(teacher, "di", "ann")
     expect picked(teacher) == "di and ann"
 
@@ -127,8 +127,8 @@ test "the bye and the other pairs are settled among the rest" with scenarios {
     students = records.map(((name, results)) => {
       student = enroll(name)
       for result in results.bytes {
-        submit(student, if result == 'w' { forager } else { idler })
-        submit(zed, if result == 'l' { forager } else { idler })
+        submit(student, if result == 'w' { gatherer } else { idler })
+        submit(zed, if result == 'l' { gatherer } else { idler })
         play_night(teacher)
       }
 
@@ -362,7 +362,7 @@ test "a showcase is drawn just when its outlook was to meet, even in the middle 
     (teacher, students) = (log_in("teacher"), names.map(name => enroll(name)))
     for entered in 0..students.size + 2 {
       if students.get(entered) is some(newcomer) {
-        submit(newcomer, [idler, forager][rng.below(2)])
+        submit(newcomer, [idler, gatherer][rng.below(2)])
       }
 
       if entered == 0 { continue }
