@@ -17,6 +17,9 @@ pub type MatchNumber = Int where 1 <= it <= max_matches
 
 pub type Opponent = forager | idle | saved
 
+const forager_file: [u8] = embed "../examples/forager.txt"
+pub const forager: Source = forager_file.utf8_lossy()
+
 pub data LostTurn { match_number: MatchNumber, game: GameNumber, turn: Int, robot: Int, why: Fault }
 
 // The turns that one line cost the student's robots.

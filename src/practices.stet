@@ -9,7 +9,7 @@ import server/verbs { Verbs }
 import ./access { Viewer }
 import ./contest { GameNumber, MatchResult }
 import ./explain
-import ./practice { FieldNumber, MatchNumber, Opponent, Practice, last_field }
+import ./practice { FieldNumber, MatchNumber, Opponent, Practice, forager, last_field }
 import ./programs { Problem }
 import ./results { IdleRule, Score }
 import ./state { database, practices_kept, Source, State }
@@ -25,9 +25,6 @@ pub fn add_routes(edit router: http.Router<Text>) {
   router.read("GET /students/:student/practice/:practice", show_to_teacher)
 }
 
-const sample_file: [u8] = embed "../examples/forager.txt"
-const sample: Source = sample_file.utf8_lossy()
-
 // Returns none if the student asks for their saved program and has none.
 fn source_of(state: State, viewer: Viewer, opponent: Opponent) -> Source? {
   // The only stored program that a student can play against is their own.
@@ -38,7 +35,7 @@ fn source_of(state: State, viewer: Viewer, opponent: Opponent) -> Source? {
   }
 
   match opponent {
-    :forager => sample
+    :forager => forager
     :idle => "always wait"
     :saved => viewer.open(try state.programs.get(viewer.student()))
   }

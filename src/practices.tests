@@ -10,14 +10,14 @@ const a_decision = "/matches/1/games/2/turns/9/robots/3"
 
 fn report_in(reply: Reply) -> Report { json.decode<Report>(reply.body) }
 
-test "the sample draws with itself on fields 1 to 10, and isn't saved" with scenarios {
+test "the forager draws with itself on fields 1 to 10, and isn't saved" with scenarios {
   with_server(() => {
     ann = enroll("ann")
-    reply = practise(ann, sample)
+    reply = practise(ann, forager)
     expect reply.status() == 201 and reply.text_at("opponent") == "forager"
     expect ["practice", "field", "won", "drew", "lost"].map(name => reply.int_at(name))
       == [1, 1, 0, 10, 0]
-    expect reply.text_at("source") == sample and reply.int_at("matches.size") == 10
+    expect reply.text_at("source") == forager and reply.int_at("matches.size") == 10
 
     for at, played in report_in(reply).matches {
       expect reply.int_at("matches.{at}.match") == at + 1 and played.field == at + 1
@@ -84,29 +84,29 @@ test "a decision stops at the rule whose condition divides by zero" with scenari
 
 test "what isn't allowed is refused, and takes no number" with scenarios {
   with_server(() => {
-    (ann, _) = (enroll("ann"), enter("bo", sample))
+    (ann, _) = (enroll("ann"), enter("bo", forager))
     for query in [
       "matches=0", "matches=21", "field=0", "field=9999&matches=2", "field=9991", "opponent=bo",
       "field=10000&matches=1", "field=-1", "matches=1.5", "matches=two", "opponent=Idle",
       "matches=", "field=", "opponent=", "matches=1&matches=2", "field=9223372036854775807",
     ] {
-      expect (query, practise(ann, sample, query).status()) == (query, 400)
+      expect (query, practise(ann, forager, query).status()) == (query, 400)
     }
 
     expect ann.call_with_bytes("POST", "/practice", [0xff]).status() == 400
     expect practise(ann, "#".repeat(8_001)).status() == 413
     expect practise(ann, "always wait\n".repeat(101)).status() == 413
-    expect practise(ann, sample, "opponent=saved").status() == 409
-    expect practise(log_in("teacher"), sample).status() == 403
+    expect practise(ann, forager, "opponent=saved").status() == 409
+    expect practise(log_in("teacher"), forager).status() == 403
 
-    expect practise(ann, sample, "field=9999&matches=1").int_at("practice") == 1
+    expect practise(ann, forager, "field=9999&matches=1").int_at("practice") == 1
     expect practise(ann, idler, "field=9990").int_at("matches.9.field") == 9_999
   })
 }
 
 test "a name that the query doesn't know is ignored" with scenarios {
   with_server(() => {
-    reply = practise(enter("ann", sample), "always wait", "oponent=saved&match=3")
+    reply = practise(enter("ann", forager), "always wait", "oponent=saved&match=3")
     expect reply.status() == 201 and reply.text_at("opponent") == "forager"
     expect reply.int_at("matches.size") == 10
   })
@@ -116,7 +116,7 @@ test "a repeat gets the first report and takes no number, and little is kept for
     with scenarios {
   (source, query) = ("\u{1}".repeat(8_000), "opponent=saved&matches=1")
   with_server(() => {
-    ann = enter("ann", sample)
+    ann = enter("ann", forager)
     keyed = ann.with_header("idempotency-key", "first try")
     first = practise(keyed, source, query)
     withdraw(ann)
@@ -193,7 +193,7 @@ test "only its student and the teacher see a practice, until the student is remo
   with_server(() => {
     (ann, bo, cy, teacher) = (enroll("ann"), enroll("bo"), enroll("cy"), log_in("teacher"))
     hers = "/students/{id_of(teacher, "ann")}"
-    for student in [ann, cy] { _ = practise(student, sample, "matches=1") }
+    for student in [ann, cy] { _ = practise(student, forager, "matches=1") }
 
     paths: List<Text> = [
       "/practice",
@@ -209,14 +209,14 @@ test "only its student and the teacher see a practice, until the student is remo
       expect bo.get("{hers}{path}").status() == 403 and teacher.get(path).status() == 403
     }
 
-    _ = practise(ann, sample, "matches=1")
+    _ = practise(ann, forager, "matches=1")
     expect teacher.delete(hers).status() == 204
     for path in paths { expect teacher.get("{hers}{path}").status() == 404 }
     expect scenarios.stored_rows("practices").size == 1 and numbers_in(cy.get("/practice")) == [1]
 
     back = enroll("ann")
     expect numbers_in(back.get("/practice")) == []
-    expect practise(back, sample, "matches=1").int_at("practice") == 1
+    expect practise(back, forager, "matches=1").int_at("practice") == 1
   })
 }
 
@@ -234,13 +234,13 @@ fn games_of(student: TestClient, number: Int, place: Int) -> List<Text> {
 test "a field's number gives everyone the same games, even after a restart" with scenarios {
   with_server(() => {
     (ann, bo) = (enroll("ann"), enroll("bo"))
-    hers = practise(ann, sample, "opponent=idle&field=7&matches=3")
+    hers = practise(ann, forager, "opponent=idle&field=7&matches=3")
     her_games = games_of(ann, 1, 2)
     expect her_games != games_of(ann, 1, 1)
     kill()
     start([])
 
-    his = practise(bo, sample, "opponent=idle&field=8&matches=1")
+    his = practise(bo, forager, "opponent=idle&field=8&matches=1")
     expect his.json_at("matches.0.score") == hers.json_at("matches.1.score")
     expect games_of(bo, 1, 1) == her_games
 
@@ -264,9 +264,9 @@ test "a field's number gives everyone the same games, even after a restart" with
 test "a practice against the saved program stays as it was, whatever is saved later"
     with scenarios {
   with_server(() => {
-    ann = enter("ann", sample)
+    ann = enter("ann", forager)
     reply = practise(ann, "always wait", "opponent=saved&matches=2")
-    expect reply.int_at("lost") == 2 and ann.get("/program").text_at("source") == sample
+    expect reply.int_at("lost") == 2 and ann.get("/program").text_at("source") == forager
     expect ann.get("/practice/1{a_replay}").text_at("opponent") == "saved"
     games = [games_of(ann, 1, 1), games_of(ann, 1, 2)]
 
@@ -334,7 +334,7 @@ test "a report says just what can be counted from its replays" (
 test "standings, pairing and the bye are as if nobody had practised" with scenarios {
   set_time_limit(2m)
   with_server(() => {
-    (ann, zed, teacher) = (enter("ann", sample), enter("zed", idler), log_in("teacher"))
+    (ann, zed, teacher) = (enter("ann", forager), enter("zed", idler), log_in("teacher"))
     (bo, cy) = (enroll("bo"), enroll("cy"))
     play_night(teacher)
     withdraw(ann)
@@ -342,8 +342,8 @@ test "standings, pairing and the bye are as if nobody had practised" with scenar
     play_night(teacher)
 
     before = ["/standings", "/results", "/program"].map(path => copy bo.get(path).body)
-    expect practise(cy, sample, "matches=20").status() == 201
-    expect practise(bo, sample, "opponent=idle&matches=20").int_at("won") == 20
+    expect practise(cy, forager, "matches=20").status() == 201
+    expect practise(bo, forager, "opponent=idle&matches=20").int_at("won") == 20
     expect ["/standings", "/results", "/program"].map(path => copy bo.get(path).body) == before
 
     withdraw(zed)

@@ -1,5 +1,6 @@
 import server/scenarios { kill, start }
 import ./classroom { enroll, enter, id_of, log_in, practise, with_server }
+import ./practice { forager }
 
 test "a program is saved with its problems, replaced and withdrawn" with scenarios {
   with_server(() => {
@@ -91,9 +92,6 @@ test "a write keeps little whatever was sent, and its repeat changes nothing" (
   })
 }
 
-const sample_file: [u8] = embed "../examples/forager.txt"
-const sample: Text = sample_file.utf8_lossy()
-
 fn is_refused_for_no_rules(reply: scenarios.Reply) -> Bool {
   reply.status() == 400
     and reply.text_at("error") == "no_rules"
@@ -105,19 +103,19 @@ fn is_refused_for_no_rules(reply: scenarios.Reply) -> Bool {
 test "a body with no rules is refused, but one that can't be read is saved" with scenarios {
   slips: List<Text> = [
     "",
-    sample.replace("\n", ""),
-    sample.replace("\n", "\r"),
+    forager.replace("\n", ""),
+    forager.replace("\n", "\r"),
     "  \n\u{200b}\n# soon",
   ]
   with_server(() => {
-    ann = enter("ann", sample)
+    ann = enter("ann", forager)
     for slip in slips {
       expect is_refused_for_no_rules(ann.put("/program", slip, :text))
       expect is_refused_for_no_rules(practise(ann, slip))
     }
 
-    expect ann.get("/program").text_at("source") == sample
-    expect practise(ann, sample).int_at("practice") == 1
+    expect ann.get("/program").text_at("source") == forager
+    expect practise(ann, forager).int_at("practice") == 1
 
     unreadable = ann.put("/program", "always fly", :text)
     expect unreadable.status() == 200 and unreadable.int_at("rule_count") == 0
@@ -144,12 +142,12 @@ test "a body is saved or played just when it has a rule, readable or not" (
   body = lines.map(line => line.text).join(if is_from_windows { "\r\n" } else { "\n" })
   has_rule = lines.any(line => line.is_rule)
   with_server(() => {
-    ann = enter("ann", sample)
+    ann = enter("ann", forager)
     for reply in [ann.put("/program", body, :text), practise(ann, body, "matches=1")] {
       expect is_refused_for_no_rules(reply) != has_rule
     }
 
-    expect ann.get("/program").text_at("source") == if has_rule { body } else { sample }
+    expect ann.get("/program").text_at("source") == if has_rule { body } else { forager }
     expect ann.get("/practice").int_at("practices.size") == if has_rule { 1 } else { 0 }
   })
 }
@@ -158,7 +156,7 @@ test "a message names an invisible character wherever it's shown" with scenarios
   message = "Expected set, mark, move, pick, drop, wait or again, but found \"wait\u{200b}\". "
     + "Rules can't use its character U+200B, so type that part again."
   with_server(() => {
-    (ann, _, teacher) = (enroll("ann"), enter("bo", sample), log_in("teacher"))
+    (ann, _, teacher) = (enroll("ann"), enter("bo", forager), log_in("teacher"))
     saved = ann.put("/program", "always wait\u{200b}", :text)
     classroom.play_night(teacher)
     result = ann.get("/results/1")

@@ -1,6 +1,7 @@
 import server/scenarios { kill, start }
 import ./classroom { enter, id_of, log_in, play_night, with_server }
 import ./parser { parse }
+import ./practice { forager }
 import ./samples { gatherer, idler, wanderer }
 
 test "each student's replays end with their score, whatever has changed since" with scenarios {
@@ -329,10 +330,8 @@ test "a decision shows the home that the robots are standing on" with scenarios 
   })
 }
 
-const example_forager: [u8] = embed "../examples/forager.txt"
-
 test "a decision's ground shows the berry under a robot, and not the chalk" {
-  recording = recorded(example_forager.utf8_lossy())
+  recording = recorded(forager)
   var on_berries = 0, on_chalk = 0
   recording.play((_, turns) => {
     for turn in turns {
