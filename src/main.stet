@@ -15,7 +15,7 @@ import server/saved_state
 import ./access
 import ./accounts { ClassCode }
 import ./nights
-import ./practices
+import ./practice_routes
 import ./programs
 import ./replays
 import ./results
@@ -38,7 +38,7 @@ fn add_routes(edit router: http.Router<Text>, local: Zone) {
   showcases.add_routes(edit router)
   standings.add_routes(edit router)
   results.add_routes(edit router)
-  practices.add_routes(edit router)
+  practice_routes.add_routes(edit router)
   replays.add_routes(edit router)
   router.health("/healthz", () => true)
 }

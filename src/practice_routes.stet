@@ -1,4 +1,4 @@
-// Practising before the night, and looking back at the reports.
+// The routes for practising before the night, and for looking back at the reports.
 import error
 import format
 import json { Json }
