@@ -11,7 +11,7 @@ import ./contest { GameNumber, MatchResult }
 import ./explain
 import ./practice { FieldNumber, MatchNumber, Opponent, Practice, forager, last_field }
 import ./programs { Problem }
-import ./results { IdleRule, Score }
+import ./reporting { IdleRule, Score }
 import ./state { database, practices_kept, Source, State }
 
 pub fn add_routes(edit router: http.Router<Text>) {
@@ -149,7 +149,7 @@ fn match_view(row: Practice, number: MatchNumber) -> MatchView {
     number,
     field: row.field_of(number),
     result: contest.result_for(mine, theirs),
-    score: results.score_of(mine, theirs),
+    score: reporting.score_of(mine, theirs),
   }
 }
 
@@ -185,7 +185,7 @@ fn report(state: State, viewer: Viewer, number: Int) -> Report {
     source: row.sources[0],
     problems: programs.problems_in(program),
     matches: List.filled_by(row.matches.size, at => match_view(row, at + 1)),
-    never_ran: results.idle_rules(program, row.usage),
+    never_ran: reporting.idle_rules(program, row.usage),
     lost_turns: lost_turns(row),
   }
 }

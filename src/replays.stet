@@ -11,7 +11,7 @@ import ./field { Side }
 import ./game { Game, RobotTurn, number_of, side_of, team_size, turn_count }
 import ./language { Program }
 import ./practice { MatchNumber, Practice }
-import ./results
+import ./reporting
 import ./senses { Memory }
 import ./state { database, State }
 
@@ -158,11 +158,11 @@ type Recording {
 }
 
 fn find(state: State, viewer: Viewer, night: Int, number: GameNumber) -> Recording {
-  (row, seat) = error.found(results.match_of(state, viewer, night))
+  (row, seat) = error.found(reporting.match_of(state, viewer, night))
   :played(scored) = row.progress
     else fail error.conflict("that match hasn't been played yet", code: "still_playing")
 
-  opponent = results.name_of(state, row.student(seat.other()))
+  opponent = reporting.name_of(state, row.student(seat.other()))
   Recording { contest: access.contest_for(state, night, row), number, seat, opponent, scored }
 }
 

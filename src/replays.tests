@@ -149,7 +149,7 @@ test "why a rule never ran is what the replays show" (
     moves += moves_in(Recording { contest, number, seat, opponent: "bo", scored }.replay())
   }
 
-  for rule in results.idle_rules(program, scored[Int(seat)].usage) {
+  for rule in reporting.idle_rules(program, scored[Int(seat)].usage) {
     expected = if rule.text.ends_with("fly") { "unreadable" } else { why_idle(moves, rule.line) }
     expect (rule.text, rule.why.name) == (rule.text, expected)
   }

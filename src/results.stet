@@ -5,10 +5,9 @@ import json { Json }
 import server/http { Request, SignedIn, Staff }
 import server/verbs { Verbs }
 import ./access { Viewer }
-import ./contest { Seat, Showing, Usage }
-import ./history { Match }
-import ./language { Line, Program }
+import ./contest
 import ./programs { Problem }
+import ./reporting { IdleRule, Score }
 import ./state { database, State }
 
 pub fn add_routes(edit router: http.Router<Text>) {
@@ -18,62 +17,20 @@ pub fn add_routes(edit router: http.Router<Text>) {
   router.read("GET /nights/:night", show_night)
 }
 
-// A student's match on that night and their seat in it, unless they had the bye or sat it out.
-pub fn match_of(state: State, viewer: Viewer, night: Int) -> (Match, Seat)? {
-  (_, row) = try state.matches.find(it => it.seats, (viewer.student(), night))
-  (row, if row.student(:first) == viewer.student() { :first } else { :second })
-}
-
-// A student who is removed stays in their opponents' results, without a name.
-pub fn name_of(state: State, student: Str) -> Text {
-  state.students.get(student)?.name else "a former student"
-}
-
-// `berries` are by game.
-pub data Score { berries: [Int; 2], opponent_berries: [Int; 2], forfeited_turns: Int }
-
-pub fn score_of(mine: Showing, theirs: Showing) -> Score {
-  Score { berries: mine.berries, opponent_berries: theirs.berries, forfeited_turns: mine.forfeits }
-}
-
 data Summary is Json { night: Int, result: Text, opponent: Text? = none, score: Score? = none }
 
 // Returns none if the student wasn't entered that night.
 fn summarize(state: State, viewer: Viewer, night: Int) -> Summary? {
   if not state.entries.has((night, viewer.student())) { return none }
-  (row, seat) = match_of(state, viewer, night) else return Summary { night, result: "bye" }
+  (row, seat) = reporting.match_of(state, viewer, night)
+    else return Summary { night, result: "bye" }
 
-  opponent = name_of(state, row.student(seat.other()))
+  opponent = reporting.name_of(state, row.student(seat.other()))
   :played(showings) = row.progress else return Summary { night, result: "waiting", opponent }
 
   (mine, theirs) = (showings[Int(seat)], showings[Int(seat.other())])
-  score = score_of(mine, theirs)
+  score = reporting.score_of(mine, theirs)
   Summary { night, result: contest.result_for(mine, theirs).name, opponent, score }
-}
-
-pub type Idleness = unreadable | went_wrong | never_reached | never_true
-
-// Says why a rule never ran, or returns none if it did.
-fn idleness(line: Line, usage: Usage) -> Idleness? {
-  claim (result is none) == (usage.fired > 0)
-
-  if usage.fired > 0 { return none }
-  if line.meaning is :unreadable(_) { return :unreadable }
-  if usage.faulted > 0 { return :went_wrong }
-  if usage.reached == 0 { :never_reached } else { :never_true }
-}
-
-pub data IdleRule is Json { line: Int, text: Text, why: Idleness }
-
-pub fn idle_rules(program: Program, usage: [Usage]) -> List<IdleRule> {
-  var idle = List<IdleRule>()
-  for index, line in program.lines {
-    if idleness(line, usage[index]) is some(why) {
-      idle.push(IdleRule { line: line.number, text: line.text, why })
-    }
-  }
-
-  idle
 }
 
 // `never_ran` is left out until a match has been played, since no rule has had its chance.
@@ -92,13 +49,14 @@ fn report(state: State, viewer: Viewer, night: Int) -> Report {
   program = error.found(state.nights.get(night)).program(source)
 
   var never_ran: List<IdleRule>? = none
-  if match_of(state, viewer, night) is some((row, seat)) and row.progress is :played(showings) {
-    never_ran = idle_rules(program, showings[Int(seat)].usage)
+  if reporting.match_of(state, viewer, night) is some((row, seat))
+      and row.progress is :played(showings) {
+    never_ran = reporting.idle_rules(program, showings[Int(seat)].usage)
   }
 
   Report {
     id: viewer.student(),
-    name: name_of(state, viewer.student()),
+    name: reporting.name_of(state, viewer.student()),
     summary: format.Flat(summary),
     source,
     problems: programs.problems_in(program),

@@ -1,5 +1,6 @@
 import server/scenarios { TestClient, day, kill, start, wait }
 import ./classroom { enroll, enter, log_in, play_night, practise, remove, with_server }
+import ./reporting { Idleness }
 import ./samples { gatherer, idler }
 
 const muddled = """
