@@ -71,7 +71,17 @@ pub fn Contest.play_game(self, number: GameNumber, watch: fn(Game, [RobotTurn]))
 // `faulted` is 0 for a match that was played before it was counted.
 pub data Usage { reached: Int = 0, fired: Int = 0, faulted: Int = 0 }
 
-// How one student's program did. `berries` is by game, and `usage` follows the program's lines.
+pub fn Usage.add(edit self, more: Usage) {
+  // A new counter won't compile until it's listed here.
+  Usage { reached, fired, faulted } = more
+
+  @reached += reached
+  @fired += fired
+  @faulted += faulted
+}
+
+// How one student's program did. `berries` is by game. `usage` follows the program's lines, but is
+// empty in a practice's matches, since `Practice.usage` has one total for them all.
 pub data Showing { berries: [Int; 2] = [0, 0], forfeits: Int = 0, usage: List<Usage> }
 
 pub fn Showing.total(self) -> Int { @berries[0] + @berries[1] }

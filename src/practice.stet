@@ -88,11 +88,7 @@ pub fn Practice.after_next_match(self) -> Practice {
   })
 
   next.matches.push([Showing { ..mine, usage: [] }, Showing { ..theirs, usage: [] }])
-  for index, usage in mine.usage {
-    next.usage[index].reached += usage.reached
-    next.usage[index].fired += usage.fired
-    next.usage[index].faulted += usage.faulted
-  }
+  for index, usage in mine.usage { next.usage[index].add(usage) }
 
   next
 }
