@@ -17,7 +17,7 @@ import ./accounts { ClassCode }
 import ./nights
 import ./practice_routes
 import ./programs
-import ./replays
+import ./replay_routes
 import ./results
 import ./showcases
 import ./standings
@@ -39,7 +39,7 @@ fn add_routes(edit router: http.Router<Text>, local: Zone) {
   standings.add_routes(edit router)
   results.add_routes(edit router)
   practice_routes.add_routes(edit router)
-  replays.add_routes(edit router)
+  replay_routes.add_routes(edit router)
   router.health("/healthz", () => true)
 }
 

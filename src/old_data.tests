@@ -12,7 +12,7 @@ import ./accounts { ClassCode }
 import ./classroom { enter, log_in, play_night, practise, usual_settings }
 import ./main
 import ./nights
-import ./replays
+import ./replay_routes
 import ./results
 import ./samples { gatherer }
 import ./state { database, Submission, teacher_role }
@@ -41,7 +41,7 @@ fn earlier_main() {
         accounts.add_routes(edit router)
         nights.add_routes(edit router, Zone.new_utc())
         results.add_routes(edit router)
-        replays.add_routes(edit router)
+        replay_routes.add_routes(edit router)
       },
       store: database.upkeep(),
     )

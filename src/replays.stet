@@ -1,193 +1,62 @@
 // Replays, which are made by playing the game again. Each is from one student's side, and shows
-// where their rival's robots went but nothing of why.
+// where their rival's robots went but nothing of why. Their routes are in replay_routes.stet.
 import error
 import json { Json }
-import server/http { Request, SignedIn, Staff }
-import server/verbs { Verbs }
 import ./access { Viewer }
 import ./contest { Contest, GameNumber, Seat, Showing }
 import ./explain
 import ./field { Side }
-import ./game { Game, RobotTurn, number_of, side_of, team_size, turn_count }
+import ./game { Game, RobotTurn, team_size, turn_count }
 import ./language { Program }
 import ./practice { MatchNumber, Practice }
 import ./reporting
 import ./senses { Memory }
-import ./state { database, State }
+import ./state { State }
 
-type TurnNumber = Int where 1 <= it <= turn_count
-type RobotNumber = Int where 1 <= it <= team_size
-
-pub fn add_routes(edit router: http.Router<Text>) {
-  router.read("GET /results/:night/games/:number", own_replay)
-  router.read("GET /results/:night/games/:number/turns/:turn/robots/:robot", own_decision)
-  router.read("GET /students/:student/results/:night/games/:number", student_replay)
-  router.read(
-    "GET /students/:student/results/:night/games/:number/turns/:turn/robots/:robot",
-    student_decision,
-  )
-
-  router.read("GET /practice/:practice/matches/:place/games/:number", own_practice_replay)
-  router.read(
-    "GET /practice/:practice/matches/:place/games/:number/turns/:turn/robots/:robot",
-    own_practice_decision,
-  )
-
-  router.read(
-    "GET /students/:student/practice/:practice/matches/:place/games/:number",
-    student_practice_replay,
-  )
-
-  router.read(
-    "GET /students/:student/practice/:practice/matches/:place/games/:number/turns/:turn/robots/:robot",
-    student_practice_decision,
-  )
-}
-
-fn own_replay(caller: SignedIn<Text>, request: Request, night: Int, number: GameNumber) -> Replay {
-  database.read(
-    request,
-    state => find(state, access.as_student(state, caller), night, number).replay(),
-  )
-}
-
-fn student_replay(
-  teacher: Staff<Text>,
-  request: Request,
-  student: Str,
-  night: Int,
-  number: GameNumber,
-) -> Replay {
-  database.read(request, state => {
-    find(state, access.as_teacher(state, teacher, student), night, number).replay()
-  })
-}
-
-fn own_decision(
-  caller: SignedIn<Text>,
-  request: Request,
-  night: Int,
-  number: GameNumber,
-  turn: TurnNumber,
-  robot: RobotNumber,
-) -> Explanation {
-  database.read(request, state => {
-    find(state, access.as_student(state, caller), night, number).explanation(turn, robot)
-  })
-}
-
-fn student_decision(
-  teacher: Staff<Text>,
-  request: Request,
-  student: Str,
-  night: Int,
-  number: GameNumber,
-  turn: TurnNumber,
-  robot: RobotNumber,
-) -> Explanation {
-  database.read(request, state => {
-    find(state, access.as_teacher(state, teacher, student), night, number).explanation(turn, robot)
-  })
-}
-
-fn own_practice_replay(
-  caller: SignedIn<Text>,
-  request: Request,
-  practice: Int,
-  place: MatchNumber,
-  number: GameNumber,
-) -> Replay {
-  database.read(request, state => {
-    row = access.as_student(state, caller).practice(state, practice)
-    find_in_practice(row, place, number).replay()
-  })
-}
-
-fn student_practice_replay(
-  teacher: Staff<Text>,
-  request: Request,
-  student: Str,
-  practice: Int,
-  place: MatchNumber,
-  number: GameNumber,
-) -> Replay {
-  database.read(request, state => {
-    row = access.as_teacher(state, teacher, student).practice(state, practice)
-    find_in_practice(row, place, number).replay()
-  })
-}
-
-fn own_practice_decision(
-  caller: SignedIn<Text>,
-  request: Request,
-  practice: Int,
-  place: MatchNumber,
-  number: GameNumber,
-  turn: TurnNumber,
-  robot: RobotNumber,
-) -> Explanation {
-  database.read(request, state => {
-    row = access.as_student(state, caller).practice(state, practice)
-    find_in_practice(row, place, number).explanation(turn, robot)
-  })
-}
-
-fn student_practice_decision(
-  teacher: Staff<Text>,
-  request: Request,
-  student: Str,
-  practice: Int,
-  place: MatchNumber,
-  number: GameNumber,
-  turn: TurnNumber,
-  robot: RobotNumber,
-) -> Explanation {
-  database.read(request, state => {
-    row = access.as_teacher(state, teacher, student).practice(state, practice)
-    find_in_practice(row, place, number).explanation(turn, robot)
-  })
-}
+pub type TurnNumber = Int where 1 <= it <= turn_count
+pub type RobotNumber = Int where 1 <= it <= team_size
 
 // One game that a student played, and how it was scored.
-type Recording {
+pub type Recording {
   contest: Contest,
-  number: GameNumber,
+  game_number: GameNumber,
   seat: Seat,
   opponent: Text,
   scored: [Showing; 2],
 }
 
-fn find(state: State, viewer: Viewer, night: Int, number: GameNumber) -> Recording {
+pub fn of_night(state: State, viewer: Viewer, night: Int, game_number: GameNumber) -> Recording {
   (row, seat) = error.found(reporting.match_of(state, viewer, night))
   :played(scored) = row.progress
     else fail error.conflict("that match hasn't been played yet", code: "still_playing")
 
   opponent = reporting.name_of(state, row.student(seat.other()))
-  Recording { contest: access.contest_for(state, night, row), number, seat, opponent, scored }
+  Recording { contest: access.contest_for(state, night, row), game_number, seat, opponent, scored }
 }
 
-fn find_in_practice(row: Practice, place: MatchNumber, number: GameNumber) -> Recording {
-  scored = error.found(row.matches.get(place - 1))
+pub fn of_practice(row: Practice, match_number: MatchNumber, game_number: GameNumber) -> Recording {
+  scored = error.found(row.matches.get(match_number - 1))
   Recording {
-    contest: row.contest(place),
-    number,
+    contest: row.contest(match_number),
+    game_number,
     seat: :first,
     opponent: row.opponent.name,
     scored,
   }
 }
 
-fn Recording.side(self) -> Side { contest.side_for(@seat, @number) }
+fn Recording.side(self) -> Side { contest.side_for(@seat, @game_number) }
 
 fn Recording.program(self) -> read Program { @contest.programs[Int(@seat)] }
 
 // Shows `watch` the game after each turn, and the turns of this student's robots only.
 fn Recording.play(self, watch: fn(Game, [RobotTurn])) {
   first = if @side() is :west { 0 } else { team_size }
-  ended = @contest.play_game(@number, (game, turns) => watch(game, turns[first..first + team_size]))
+  ended =
+    @contest.play_game(@game_number, (game, turns) => watch(game, turns[first..first + team_size]))
   for seat in Seat.all {
-    berries = ended.delivered[Int(contest.side_for(seat, @number))]
-    if berries != @scored[Int(seat)].berries[@number - 1] {
+    berries = ended.delivered[Int(contest.side_for(seat, @game_number))]
+    if berries != @scored[Int(seat)].berries[@game_number - 1] {
       fail error.other("a replay doesn't end with the score that was saved")
     }
   }
@@ -199,16 +68,16 @@ data Move is Json { robot: Int, fired: List<Int>, line: Int?, rule: Text?, outco
 
 // `field` and the berries are as they were after the turn.
 data Frame { turn: Int, robots: List<Move>, field: List<Text>, berries: Int, opponent_berries: Int }
-data Replay is Json { opponent: Text, legend: Text, start: List<Text>, turns: List<Frame> }
+pub data Replay is Json { opponent: Text, legend: Text, start: List<Text>, turns: List<Frame> }
 
-fn Recording.replay(self) -> Replay {
+pub fn Recording.replay(self) -> Replay {
   var frames = List<Frame>()
   @play((game, turns) => frames.push(Frame {
     turn: game.turns_played,
     robots: turns.map(turn => move_of(@program(), turn)),
     field: explain.picture(game, @side()),
     berries: game.delivered[Int(@side())],
-    opponent_berries: game.delivered[Int(contest.side_for(@seat.other(), @number))],
+    opponent_berries: game.delivered[Int(contest.side_for(@seat.other(), @game_number))],
   }))
 
   start = explain.picture(Game(@contest.seed), @side())
@@ -239,7 +108,7 @@ data Remembered { a: Int, b: Int, c: Int, d: Int }
 data Step { line: Int, rule: Text, verdict: Text }
 
 // One decision: what the robot knew, each rule that it looked at, and what came of it.
-data Explanation is Json {
+pub data Explanation is Json {
   saw: List<Text>,
   ground: List<Text>,
   chalk: List<Text>,
@@ -252,7 +121,7 @@ data Explanation is Json {
   memory_after: Remembered,
 }
 
-fn Recording.explanation(self, turn: TurnNumber, robot: RobotNumber) -> Explanation {
+pub fn Recording.explanation(self, turn: TurnNumber, robot: RobotNumber) -> Explanation {
   var found: Explanation? = none
   @play((game, turns) => {
     if game.turns_played == turn { found = explanation_of(@program(), turns[robot - 1]) }

@@ -113,7 +113,7 @@ test "a rule is counted as having run just when a replay shows it firing" (
   scored = contest.play()
   var shown = Set<Int>()
   for number in 1..=2 {
-    replay = Recording { contest, number, seat, opponent: "bo", scored }.replay()
+    replay = Recording { contest, game_number: number, seat, opponent: "bo", scored }.replay()
     for frame in replay.turns {
       for move in frame.robots { shown.extend(move.fired) }
     }
@@ -146,7 +146,9 @@ test "why a rule never ran is what the replays show" (
   (program, scored) = (contest.programs[Int(seat)], contest.play())
   var moves = List<Move>()
   for number in 1..=2 {
-    moves += moves_in(Recording { contest, number, seat, opponent: "bo", scored }.replay())
+    moves += moves_in(
+      Recording { contest, game_number: number, seat, opponent: "bo", scored }.replay()
+    )
   }
 
   for rule in reporting.idle_rules(program, scored[Int(seat)].usage) {
@@ -159,7 +161,7 @@ test "a replay that wouldn't match its score isn't shown" {
   contest = Contest { seed: 1, programs: [parse(gatherer), parse("")] }
   var scored = contest.play()
   scored[1].berries[0] = 1
-  recording = Recording { contest, number: 1, seat: :first, opponent: "bo", scored }
+  recording = Recording { contest, game_number: 1, seat: :first, opponent: "bo", scored }
   expect recording.replay() fails error.Error { status: 500, .. }
 }
 
@@ -168,7 +170,14 @@ fn shown_to_bo(rival: Str, seat: Seat, number: GameNumber) -> (Replay, List<Expl
   var programs = [parse(rival), parse(rival)]
   programs[Int(seat)] = parse("if see chalk then move north\n{gatherer}")
   contest = Contest { seed: 5, programs }
-  recording = Recording { contest, number, seat, opponent: "ann", scored: contest.play() }
+  recording = Recording {
+    contest,
+    game_number: number,
+    seat,
+    opponent: "ann",
+    scored: contest.play(),
+  }
+
   (recording.replay(), List.filled_by(9, at => recording.explanation(at * 10 + 1, at % 3 + 1)))
 }
 
@@ -202,7 +211,14 @@ test "a rival's rules, numbers, chalk and forfeits show in no replay, on any fie
     var programs = [parse(source), parse(source)]
     programs[Int(seat)] = parse(spy)
     contest = Contest { seed, programs }
-    recording = Recording { contest, number, seat, opponent: "ann", scored: contest.play() }
+    recording = Recording {
+      contest,
+      game_number: number,
+      seat,
+      opponent: "ann",
+      scored: contest.play(),
+    }
+
     (recording.replay(), List.filled_by(3, robot => recording.explanation(turn, robot + 1)))
   })
 
@@ -212,7 +228,7 @@ test "a rival's rules, numbers, chalk and forfeits show in no replay, on any fie
 // Ann's first game in a match against a program that does nothing.
 fn recorded(source: Str, seed: Int = 1) -> Recording {
   contest = Contest { seed, programs: [parse(source), parse("")] }
-  Recording { contest, number: 1, seat: :first, opponent: "bo", scored: contest.play() }
+  Recording { contest, game_number: 1, seat: :first, opponent: "bo", scored: contest.play() }
 }
 
 // What she's told of one decision in it.
@@ -370,7 +386,14 @@ test "a decision's ground is the field around the robot as its turn began, from 
 ) {
   program = parse(samples.mixed_up(picks))
   contest = Contest { seed, programs: [program, program] }
-  recording = Recording { contest, number, seat, opponent: "bo", scored: contest.play() }
+  recording = Recording {
+    contest,
+    game_number: number,
+    seat,
+    opponent: "bo",
+    scored: contest.play(),
+  }
+
   side = recording.side()
   var before = Game(seed)
   recording.play((game, turns) => {
@@ -390,8 +413,15 @@ test "a practice's replay is a night's on that field, with the student west in g
   row = Practice([gatherer, wanderer], :saved, 7).after_next_match()
   contest = Contest { seed: 7, programs: [parse(gatherer), parse(wanderer)] }
   number = each(1..=2)
-  night = Recording { contest, number, seat: :first, opponent: "saved", scored: contest.play() }
-  practised = find_in_practice(row, 1, number)
+  night = Recording {
+    contest,
+    game_number: number,
+    seat: :first,
+    opponent: "saved",
+    scored: contest.play(),
+  }
+
+  practised = of_practice(row, 1, number)
   expect (practised.side() is :west) == (number == 1)
   expect practised.replay() == night.replay()
   expect practised.explanation(50, 2) == night.explanation(50, 2)
