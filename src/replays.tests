@@ -15,10 +15,10 @@ test "each student's replays end with their score, whatever has changed since" w
 
     for student in [ann, bo] {
       score = student.get("/results/1")
-      for number in 1..=2 {
-        last = json.parse(student.get("/results/1/games/{number}").json_at("turns.99"))
+      for game_number in 1..=2 {
+        last = json.parse(student.get("/results/1/games/{game_number}").json_at("turns.99"))
         for column in ["berries", "opponent_berries"] {
-          expect last.at(column).int() == score.int_at("score.{column}.{number - 1}")
+          expect last.at(column).int() == score.int_at("score.{column}.{game_number - 1}")
         }
       }
     }
@@ -73,8 +73,8 @@ test "a replay says which rules fired, and explains one decision" with scenarios
     (ann, _) = (enter("ann", counter), enter("bo", idler))
     play_night(log_in("teacher"))
 
-    for number in 1..=2 {
-      replay = ann.get("/results/1/games/{number}")
+    for game_number in 1..=2 {
+      replay = ann.get("/results/1/games/{game_number}")
       expect replay.text_at("start.2").starts_with("1 ")
       expect replay.text_at("turns.0.field.2").starts_with(": 1 ")
       expect replay.json_at("turns.0.robots.0") == json.encode(Move {
@@ -104,23 +104,38 @@ test "a replay says which rules fired, and explains one decision" with scenarios
   })
 }
 
+// Plays a match, and returns one of its games as it's shown to the student who entered `source`.
+fn recorded(
+  source: Str,
+  rival: Str = "",
+  seed: Int = 1,
+  seat: Seat = :first,
+  game_number: GameNumber = 1,
+) -> Recording {
+  var programs = [parse(rival), parse(rival)]
+  programs[Int(seat)] = parse(source)
+  contest = Contest { seed, programs }
+  Recording { contest, game_number, seat, opponent: "bo", scored: contest.play() }
+}
+
+fn Recording.usage(self) -> List<contest.Usage> { @scored[Int(@seat)].usage }
+
+fn Recording.moves_of_both_games(self) -> List<Move> {
+  [1, 2].flat_map(game_number => moves_in(Recording { ..self, game_number }.replay()))
+}
+
+fn moves_in(replay: Replay) -> List<Move> { replay.turns.flat_map(frame => frame.robots) }
+
 test "a rule is counted as having run just when a replay shows it firing" (
   seed: Int,
   picks: List<(u8, u8)>,
   seat: Seat,
 ) {
-  contest = Contest { seed, programs: [parse(samples.mixed_up(picks)), parse(wanderer)] }
-  scored = contest.play()
-  var shown = Set<Int>()
-  for number in 1..=2 {
-    replay = Recording { contest, game_number: number, seat, opponent: "bo", scored }.replay()
-    for frame in replay.turns {
-      for move in frame.robots { shown.extend(move.fired) }
-    }
-  }
-
-  for index, line in contest.programs[Int(seat)].lines {
-    expect shown.has(line.number) == (scored[Int(seat)].usage[index].fired > 0)
+  by_seat: [Text; 2] = [samples.mixed_up(picks), wanderer]
+  recording = recorded(by_seat[Int(seat)], by_seat[Int(seat.other())], seed, seat)
+  shown = Set.of(recording.moves_of_both_games().flat_map(move => move.fired))
+  for index, line in parse(by_seat[Int(seat)]).lines {
+    expect shown.has(line.number) == (recording.usage()[index].fired > 0)
   }
 }
 
@@ -142,49 +157,31 @@ test "why a rule never ran is what the replays show" (
 ) {
   // This is never true, and divides by zero if a robot gets to it with nothing in its basket.
   source = samples.mixed_up(above).replace(gatherer, "if 9 / carrying = 2 then pick\n{gatherer}")
-  contest = Contest { seed, programs: [parse(source), parse(samples.mixed_up(above))] }
-  (program, scored) = (contest.programs[Int(seat)], contest.play())
-  var moves = List<Move>()
-  for number in 1..=2 {
-    moves += moves_in(
-      Recording { contest, game_number: number, seat, opponent: "bo", scored }.replay()
-    )
-  }
-
-  for rule in reporting.idle_rules(program, scored[Int(seat)].usage) {
+  by_seat = [source, samples.mixed_up(above)]
+  recording = recorded(by_seat[Int(seat)], by_seat[Int(seat.other())], seed, seat)
+  moves = recording.moves_of_both_games()
+  for rule in reporting.idle_rules(parse(by_seat[Int(seat)]), recording.usage()) {
     expected = if rule.text.ends_with("fly") { "unreadable" } else { why_idle(moves, rule.line) }
     expect (rule.text, rule.why.name) == (rule.text, expected)
   }
 }
 
 test "a replay that wouldn't match its score isn't shown" {
-  contest = Contest { seed: 1, programs: [parse(gatherer), parse("")] }
-  var scored = contest.play()
-  scored[1].berries[0] = 1
-  recording = Recording { contest, game_number: 1, seat: :first, opponent: "bo", scored }
+  var recording = recorded(gatherer)
+  recording.scored[1].berries[0] = 1
   expect recording.replay() fails error.Error { status: 500, .. }
 }
 
 // All that Bo can be shown of one game against this program.
-fn shown_to_bo(rival: Str, seat: Seat, number: GameNumber) -> (Replay, List<Explanation>) {
-  var programs = [parse(rival), parse(rival)]
-  programs[Int(seat)] = parse("if see chalk then move north\n{gatherer}")
-  contest = Contest { seed: 5, programs }
-  recording = Recording {
-    contest,
-    game_number: number,
-    seat,
-    opponent: "ann",
-    scored: contest.play(),
-  }
-
+fn shown_to_bo(rival: Str, seat: Seat, game_number: GameNumber) -> (Replay, List<Explanation>) {
+  recording = recorded("if see chalk then move north\n{gatherer}", rival, 5, seat, game_number)
   (recording.replay(), List.filled_by(9, at => recording.explanation(at * 10 + 1, at % 3 + 1)))
 }
 
 test "a student can't tell apart two rival programs whose robots move alike" {
-  (seat, number) = (each(Seat.all), each(1..=2))
-  expect shown_to_bo("always set a to 5, mark 3, move east", seat, number)
-    == shown_to_bo("if robot > 3 then pick\nalways move east\nalways fly", seat, number)
+  (seat, game_number) = (each(Seat.all), each(1..=2))
+  expect shown_to_bo("always set a to 5, mark 3, move east", seat, game_number)
+    == shown_to_bo("if robot > 3 then pick\nalways move east\nalways fly", seat, game_number)
 }
 
 // Another program with the same actions, which keeps other numbers and chalk on other lines. It
@@ -199,7 +196,7 @@ test "a rival's rules, numbers, chalk and forfeits show in no replay, on any fie
   seed: Int,
   picks: List<(u8, u8)>,
   seat: Seat,
-  number: GameNumber,
+  game_number: GameNumber,
   turn: TurnNumber,
 ) {
   rules = samples.mixed_up(picks).lines().filter(line => not line.contains("chalk")).join("\n")
@@ -208,37 +205,21 @@ test "a rival's rules, numbers, chalk and forfeits show in no replay, on any fie
   // Bo's robots follow Ann's, so that they're often where she has chalked.
   spy = "if see chalk then move north\nif see rival then move toward rival\n{gatherer}"
   shown = [rival, disguised(rival)].map(source => {
-    var programs = [parse(source), parse(source)]
-    programs[Int(seat)] = parse(spy)
-    contest = Contest { seed, programs }
-    recording = Recording {
-      contest,
-      game_number: number,
-      seat,
-      opponent: "ann",
-      scored: contest.play(),
-    }
-
+    recording = recorded(spy, source, seed, seat, game_number)
     (recording.replay(), List.filled_by(3, robot => recording.explanation(turn, robot + 1)))
   })
 
   expect shown[0] == shown[1]
 }
 
-// Ann's first game in a match against a program that does nothing.
-fn recorded(source: Str, seed: Int = 1) -> Recording {
-  contest = Contest { seed, programs: [parse(source), parse("")] }
-  Recording { contest, game_number: 1, seat: :first, opponent: "bo", scored: contest.play() }
-}
-
-// What she's told of one decision in it.
+// What a student is told of one decision, against a program that does nothing.
 fn explained(
   source: Str,
   seed: Int = 1,
   turn: TurnNumber = 1,
   robot: RobotNumber = 1,
 ) -> Explanation {
-  recorded(source, seed).explanation(turn, robot)
+  recorded(source, seed: seed).explanation(turn, robot)
 }
 
 test "a rule that loses the turn before its `again` isn't said to go back to the top" {
@@ -270,8 +251,8 @@ test "a replay shows the start of a long rule, and the other replies show it who
 
     id = id_of(teacher, "ann")
     for (reader, root) in [(ann, ""), (teacher, "/students/{id}")] {
-      for number in 1..=2 {
-        path = "{root}/results/1/games/{number}"
+      for game_number in 1..=2 {
+        path = "{root}/results/1/games/{game_number}"
         body = reader.get(path).body
         expect body.size < 500_000
         expect moves_in(json.decode<Replay>(body)).count(move => move.rule == start_of_it) == 300
@@ -286,8 +267,6 @@ test "a replay shows the start of a long rule, and the other replies show it who
     }
   })
 }
-
-fn moves_in(replay: Replay) -> List<Move> { replay.turns.flat_map(frame => frame.robots) }
 
 test "a rule is cut after 200 characters, and not bytes" {
   longest = "é".repeat(200)
@@ -336,8 +315,8 @@ test "a decision shows the home that the robots are standing on" with scenarios 
 
     id = id_of(teacher, "ann")
     for (reader, root) in [(ann, ""), (teacher, "/students/{id}")] {
-      for number in 1..=2 {
-        reply = reader.get("{root}/results/1/games/{number}/turns/1/robots/2")
+      for game_number in 1..=2 {
+        reply = reader.get("{root}/results/1/games/{game_number}/turns/1/robots/2")
         told = json.decode<Explanation>(reply.body)
         expect told.ground.map(row => row[..5]) == ["# # :", "# # :", "# # :", "# # :", "# # :"]
         expect told.saw.map(row => row[..5]) == ["# # F", "# # :", "# # @", "# # :", "# # F"]
@@ -382,24 +361,16 @@ test "a decision's ground is the field around the robot as its turn began, from 
   seed: Int,
   picks: List<(u8, u8)>,
   seat: Seat,
-  number: GameNumber,
+  game_number: GameNumber,
 ) {
-  program = parse(samples.mixed_up(picks))
-  contest = Contest { seed, programs: [program, program] }
-  recording = Recording {
-    contest,
-    game_number: number,
-    seat,
-    opponent: "bo",
-    scored: contest.play(),
-  }
-
+  source = samples.mixed_up(picks)
+  recording = recorded(source, source, seed, seat, game_number)
   side = recording.side()
   var before = Game(seed)
   recording.play((game, turns) => {
     for robot, turn in turns {
       place = before.places[3 * Int(side) + robot].seen_from(side)
-      expect explanation_of(program, turn).ground == List.filled_by(5, row => {
+      expect explanation_of(recording.program(), turn).ground == List.filled_by(5, row => {
         y = place.y + row - 2
         List.filled_by(5, column => ground_at(before, side, place.x + column - 2, y)).join(" ")
       })
@@ -411,18 +382,11 @@ test "a decision's ground is the field around the robot as its turn began, from 
 
 test "a practice's replay is a night's on that field, with the student west in game 1" {
   row = Practice([gatherer, wanderer], :saved, 7).after_next_match()
-  contest = Contest { seed: 7, programs: [parse(gatherer), parse(wanderer)] }
-  number = each(1..=2)
-  night = Recording {
-    contest,
-    game_number: number,
-    seat: :first,
-    opponent: "saved",
-    scored: contest.play(),
-  }
-
-  practised = of_practice(row, 1, number)
-  expect (practised.side() is :west) == (number == 1)
+  game_number = each(1..=2)
+  var night = recorded(gatherer, wanderer, seed: 7, game_number: game_number)
+  night.opponent = "saved"
+  practised = of_practice(row, 1, game_number)
+  expect (practised.side() is :west) == (game_number == 1)
   expect practised.replay() == night.replay()
   expect practised.explanation(50, 2) == night.explanation(50, 2)
 }
