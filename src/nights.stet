@@ -147,7 +147,11 @@ fn pair_by_history(state: State, students: [Text], showcase: (Id, Id)?) -> Pairi
 
   prove pairing.histories_agree(entrants)
 
-  if showcase is some(pair) { pairing.pair_around(entrants, pair) } else { pairing.pair(entrants) }
+  if showcase is some(pair) {
+    pairing.pair_with_showcase(entrants, pair)
+  } else {
+    pairing.pair_as_usual(entrants)
+  }
 }
 
 fn enter_programs(edit state: State, night: Int) {

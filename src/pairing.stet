@@ -62,6 +62,7 @@ pub spec fn Pairing.has_no_rematch(self, entrants: [Entrant]) -> Bool {
   every pair in @pairs { are_strangers(entrants, pair.0, pair.1) }
 }
 
+// It seats everyone, and has no rematch.
 spec fn Pairing.is_fresh_for(self, entrants: [Entrant]) -> Bool {
   @seats_everyone(entrants.size) and @has_no_rematch(entrants)
 }
@@ -97,28 +98,26 @@ pub spec fn matching_is_exact() -> Bool {
   }
 }
 
-// Students with equal points a night keep the order that they're given in.
-pub fn pair(entrants: [Entrant]) -> Pairing {
+// Pairs the whole class, with no showcase. Students with equal points a night keep the order that
+// they're given in.
+pub fn pair_as_usual(entrants: [Entrant]) -> Pairing {
   require entrants.all(entrant => entrant.meetings.size == entrants.size)
 
   // Everyone is in exactly one pair, or else has the bye.
-  claim every id in 0..entrants.size { result.seats_for(id) == 1 }
-  claim result.pairs.size == entrants.size / 2
   claim result.seats_everyone(entrants.size)
+  claim result.pairs.size == entrants.size / 2
 
   // There's no rematch if any pairing at all has none.
   claim if matching_is_exact() and histories_agree(entrants) {
     every other: Pairing {
-      if other.seats_everyone(entrants.size) and other.has_no_rematch(entrants) {
-        result.has_no_rematch(entrants)
-      }
+      if other.is_fresh_for(entrants) { result.has_no_rematch(entrants) }
     }
   }
 
   // Nobody is passed over for the bye if some pairing with no rematch would give it to them.
   claim if matching_is_exact() and histories_agree(entrants) and result.bye is some(resting) {
     every other: Pairing {
-      if other.seats_everyone(entrants.size) and other.has_no_rematch(entrants) {
+      if other.is_fresh_for(entrants) {
         other.bye is some(id) and not is_owed_bye_before(entrants[id], entrants[resting])
       }
     }
@@ -126,7 +125,7 @@ pub fn pair(entrants: [Entrant]) -> Pairing {
 
   waiting = ranking(entrants)
   prove every other: Pairing {
-    if other.seats_everyone(entrants.size) and other.has_no_rematch(entrants) {
+    if other.is_fresh_for(entrants) {
       can_pair_afresh(entrants, waiting)
         and if other.bye is some(id) { can_rest(entrants, waiting, id) }
     }
@@ -134,27 +133,25 @@ pub fn pair(entrants: [Entrant]) -> Pairing {
     at_the_start(other, entrants, waiting)
   }
 
-  pair_off(entrants, waiting)
+  pair_among(entrants, waiting)
 }
 
 // Has the showcase's two students meet, and pairs the rest as usual. But if that would cost anyone
 // a needless rematch or a bye out of turn (NOTES.md's rules 3 and 9), it ignores the showcase.
-pub fn pair_around(entrants: [Entrant], showcase: (Id, Id)) -> Pairing {
+pub fn pair_with_showcase(entrants: [Entrant], showcase: (Id, Id)) -> Pairing {
   claim result.seats_everyone(entrants.size)
 
   // A showcase causes no rematch if any pairing at all, with it or without, has none.
   claim if matching_is_exact() and histories_agree(entrants) {
     every other: Pairing {
-      if other.seats_everyone(entrants.size) and other.has_no_rematch(entrants) {
-        result.has_no_rematch(entrants)
-      }
+      if other.is_fresh_for(entrants) { result.has_no_rematch(entrants) }
     }
   }
 
   // Nor does it give someone the bye, if such a pairing gives it to one who has played more.
   claim if matching_is_exact() and histories_agree(entrants) and result.bye is some(resting) {
     every other: Pairing {
-      if other.seats_everyone(entrants.size) and other.has_no_rematch(entrants) {
+      if other.is_fresh_for(entrants) {
         other.bye is some(id) and not has_played_more(entrants[id], entrants[resting])
       }
     }
@@ -169,26 +166,24 @@ pub fn pair_around(entrants: [Entrant], showcase: (Id, Id)) -> Pairing {
     }
   }
 
-  claim result.pairs.has(showcase) or result == pair(entrants)
-
-  // Which of those it is goes by the outlook.
+  // It goes by the outlook.
   claim if outlook(entrants, showcase) is :meets {
     result.pairs.has(showcase)
   } else {
-    result == pair(entrants)
+    result == pair_as_usual(entrants)
   }
 
-  (wanted, usual) = (pair_with(entrants, showcase), pair(entrants))
+  (wanted, usual) = (force_showcase(entrants, showcase), pair_as_usual(entrants))
   if judge(entrants, wanted, usual) is :meets { wanted } else { usual }
 }
 
 // Whether a showcase's two students would meet, or else why they'd wait.
 pub type Outlook = meets | no_program | rematch | bye
 
-// What `pair_around` would do. Neither the entrants' order nor their points affect that, so it can
-// be told before the night's ties are broken, or the last night's matches are scored.
+// What `pair_with_showcase` would do. Neither the entrants' order nor their points affect that, so
+// it can be told before the night's ties are broken, or the last night's matches are scored.
 pub fn outlook(entrants: [Entrant], showcase: (Id, Id)) -> Outlook {
-  judge(entrants, pair_with(entrants, showcase), pair(entrants))
+  judge(entrants, force_showcase(entrants, showcase), pair_as_usual(entrants))
 }
 
 fn judge(entrants: [Entrant], wanted: Pairing, usual: Pairing) -> Outlook {
@@ -201,7 +196,7 @@ fn judge(entrants: [Entrant], wanted: Pairing, usual: Pairing) -> Outlook {
 }
 
 // Pairs these two with each other, whatever that costs the rest.
-fn pair_with(entrants: [Entrant], two: (Id, Id)) -> Pairing {
+fn force_showcase(entrants: [Entrant], two: (Id, Id)) -> Pairing {
   require two.0 != two.1, two.0 < entrants.size, two.1 < entrants.size
 
   claim result.seats_everyone(entrants.size) and result.pairs.has(two)
@@ -233,7 +228,7 @@ fn pair_with(entrants: [Entrant], two: (Id, Id)) -> Pairing {
     without_a_pair(other, entrants, ranked, low, high)
   }
 
-  var pairing = pair_off(entrants, rest)
+  var pairing = pair_among(entrants, rest)
   pairing.pairs.push(two)
   pairing
 }
@@ -253,7 +248,7 @@ fn ranking(entrants: [Entrant]) -> List<Id> {
 }
 
 // Settles the bye and the pairs among just these entrants.
-fn pair_off(entrants: [Entrant], ranked: [Id]) -> Pairing {
+fn pair_among(entrants: [Entrant], ranked: [Id]) -> Pairing {
   proved require every id in ranked { id < entrants.size }
 
   spec can_avoid = is_in_reach(entrants, ranked)

@@ -23,10 +23,10 @@ fn record_meetings(edit class: List<Entrant>, pairs: [(Id, Id)]) {
   }
 }
 
-expect pair([]) == Pairing { pairs: [], bye: none }
-expect pair(class_of([0])) == Pairing { pairs: [], bye: 0 }
-expect pair(class_of([0, 9, 1, 8])).pairs == [(1, 3), (2, 0)]
-expect pair(class_of([9, 8, 1, 0], met: [(0, 1)])).pairs == [(0, 2), (1, 3)]
+expect pair_as_usual([]) == Pairing { pairs: [], bye: none }
+expect pair_as_usual(class_of([0])) == Pairing { pairs: [], bye: 0 }
+expect pair_as_usual(class_of([0, 9, 1, 8])).pairs == [(1, 3), (2, 0)]
+expect pair_as_usual(class_of([9, 8, 1, 0], met: [(0, 1)])).pairs == [(0, 2), (1, 3)]
 
 // Each record is a student's points and nights.
 fn class_with(records: [(Int, Int)]) -> List<Entrant> {
@@ -37,41 +37,41 @@ fn class_with(records: [(Int, Int)]) -> List<Entrant> {
 
 test "points a night are compared with no rounding" {
   class = class_with([(9_998, 9_999), (10_001, 10_000), (9_999, 10_000), (1, 1), (10_000, 9_999)])
-  expect pair(class) == Pairing { pairs: [(4, 1), (3, 2)], bye: 0 }
+  expect pair_as_usual(class) == Pairing { pairs: [(4, 1), (3, 2)], bye: 0 }
 }
 
 test "equal points a night are a tie, whoever has more in all" {
-  expect pair(class_with([(1, 3), (3, 9), (2, 6), (4, 12)])).pairs == [(0, 1), (2, 3)]
+  expect pair_as_usual(class_with([(1, 3), (3, 9), (2, 6), (4, 12)])).pairs == [(0, 1), (2, 3)]
 }
 
 test "no night yet is level with no points, and below any" {
-  expect pair(class_with([(0, 5), (0, 0), (0, 3), (1, 9)])).pairs == [(3, 0), (1, 2)]
+  expect pair_as_usual(class_with([(0, 5), (0, 0), (0, 3), (1, 9)])).pairs == [(3, 0), (1, 2)]
 }
 
 test "the leaders are split up if that spares the last two a rematch" {
-  expect pair(class_of([9, 8, 1, 0], met: [(2, 3)])).pairs == [(0, 2), (1, 3)]
+  expect pair_as_usual(class_of([9, 8, 1, 0], met: [(2, 3)])).pairs == [(0, 2), (1, 3)]
 }
 
 test "the bye goes to the lowest ranked who has played most since one, and last to a newcomer" {
   var class = class_of([4, 2, 0])
-  expect pair(class).bye == 2
+  expect pair_as_usual(class).bye == 2
   class[2].is_new = true
-  expect pair(class).bye == 1
+  expect pair_as_usual(class).bye == 1
   class[0].matches_since_bye = 1
-  expect pair(class).bye == 0
+  expect pair_as_usual(class).bye == 0
   class[1].matches_since_bye = 1
-  expect pair(class).bye == 1
+  expect pair_as_usual(class).bye == 1
 }
 
 test "a student takes a second bye if that's the only way to avoid a rematch" {
   var class = class_of([4, 2, 0], met: [(0, 1), (0, 2)])
   for id in [1, 2] { class[id].matches_since_bye = 1 }
-  expect pair(class) == Pairing { pairs: [(1, 2)], bye: 0 }
+  expect pair_as_usual(class) == Pairing { pairs: [(1, 2)], bye: 0 }
 }
 
 test "once everyone has met, the class goes round again" {
   var class = class_of([6, 4, 2, 0])
-  for _ in 0..9 { record_meetings(edit class, pair(class).pairs) }
+  for _ in 0..9 { record_meetings(edit class, pair_as_usual(class).pairs) }
   expect class[0].meetings == [0, 3, 3, 3] and class[1].meetings == [3, 0, 3, 3]
 }
 
@@ -90,7 +90,7 @@ fn fewest_rematches(class: [Entrant], left: [Id]) -> Int {
 
 fn expect_best_pairing(class: [Entrant]) {
   everyone: List<Id> = List.filled_by(class.size, id => id)
-  Pairing { pairs, bye } = pair(class)
+  Pairing { pairs, bye } = pair_as_usual(class)
   var seated = pairs.flat_map(((one, other)) => [one, other])
   if bye is some(id) { seated.push(id) }
   expect seated.sorted() == everyone
@@ -160,7 +160,7 @@ test "classes of up to 100 get the fewest rematches" (seed: Int) {
     }
   }
 
-  rematches = pair(class).pairs.count(((one, other)) => class[one].meetings[other] > 0)
+  rematches = pair_as_usual(class).pairs.count(((one, other)) => class[one].meetings[other] > 0)
   expect rematches == fewest_by_algebra(class)
 }
 
@@ -183,39 +183,39 @@ test "a full class avoids rematches when the nearest opponent is always the wron
     for other in 50..one { record_meetings(edit class, [(one, other)]) }
   }
 
-  pairs = pair(class).pairs
+  pairs = pair_as_usual(class).pairs
   expect pairs.size == 50 and pairs.all(((higher, lower)) => lower == higher + 50)
 }
 
 test "a showcase's two meet, and the rest are paired by rank" {
-  expect pair_around(class_of([0, 0]), (1, 0)).pairs == [(1, 0)]
-  expect pair_around(class_of([5, 4, 3, 2, 1, 0]), (0, 5)).pairs == [(1, 2), (3, 4), (0, 5)]
-  expect pair_around(class_of([4, 3, 2, 1, 0]), (0, 4))
+  expect pair_with_showcase(class_of([0, 0]), (1, 0)).pairs == [(1, 0)]
+  expect pair_with_showcase(class_of([5, 4, 3, 2, 1, 0]), (0, 5)).pairs == [(1, 2), (3, 4), (0, 5)]
+  expect pair_with_showcase(class_of([4, 3, 2, 1, 0]), (0, 4))
     == Pairing { pairs: [(1, 2), (0, 4)], bye: 3 }
 }
 
 test "a showcase is ignored if it would give its two, or any others, a needless rematch" {
   class = class_of([3, 2, 1, 0], met: [each((0, 3), (1, 2))])
-  expect pair_around(class, (0, 3)).pairs == [(0, 1), (2, 3)]
+  expect pair_with_showcase(class, (0, 3)).pairs == [(0, 1), (2, 3)]
 }
 
 test "a showcase may add a rematch to a night that has to have one" {
   class = class_of([3, 2, 1, 0], met: [(0, 1), (0, 2), (0, 3), (1, 2)])
-  expect pair_around(class, (0, 3)).pairs == [(1, 2), (0, 3)]
+  expect pair_with_showcase(class, (0, 3)).pairs == [(1, 2), (0, 3)]
 }
 
 test "a showcase is ignored if one of its two is due the bye, unless another is equally due" {
   var class = class_of([2, 1, 0])
   class[2].matches_since_bye = 1
-  expect pair_around(class, (1, 2)).bye == 2
+  expect pair_with_showcase(class, (1, 2)).bye == 2
   class[0].matches_since_bye = 1
-  expect pair_around(class, (1, 2)).bye == 0
+  expect pair_with_showcase(class, (1, 2)).bye == 0
 }
 
 test "a showcase may leave the bye to a newcomer, if nobody has played since their own" {
   var class = class_of([2, 1, 0])
   class[2].is_new = true
-  expect pair_around(class, (0, 1)).bye == 2
+  expect pair_with_showcase(class, (0, 1)).bye == 2
 }
 
 // Works out by trying every pairing whether the two should meet, and who may then have the bye.
@@ -228,7 +228,7 @@ fn expect_fair_showcase(class: [Entrant], showcase: (Id, Id)) {
   expect outlook(class, showcase)
     == if can_meet { :meets } else if is_needless_rematch { :rematch } else { :bye }
 
-  drawn = pair_around(class, showcase)
+  drawn = pair_with_showcase(class, showcase)
   expect can_meet == (drawn.pairs.has(showcase) or drawn.pairs.has((showcase.1, showcase.0)))
   if can_meet {
     expect drawn.pairs.count(((one, other)) => class[one].meetings[other] > 0) == rematches
@@ -236,7 +236,7 @@ fn expect_fair_showcase(class: [Entrant], showcase: (Id, Id)) {
       expect class[id].matches_since_bye == longest_run(class, rest)
     }
   } else {
-    expect drawn == pair(class)
+    expect drawn == pair_as_usual(class)
   }
 }
 

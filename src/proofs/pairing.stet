@@ -165,9 +165,7 @@ spec fn Pairing.opponent_of(self, id: Id) -> Id? {
 }
 
 proof fn opponents_are_mutual(pairing: Pairing, entrants: [Entrant], id: Id) {
-  require pairing.seats_everyone(entrants.size),
-    pairing.has_no_rematch(entrants),
-    id < entrants.size
+  require pairing.is_fresh_for(entrants), id < entrants.size
 
   claim match pairing.opponent_of(id) {
     none => pairing.bye == id
@@ -201,7 +199,7 @@ proof fn is_found_there(ids: [Id], place: Int, id: Int) {
 }
 
 proof fn partners_are_mutual(pairing: Pairing, entrants: [Entrant], waiting: [Id], place: Int) {
-  require pairing.seats_everyone(entrants.size), pairing.has_no_rematch(entrants)
+  require pairing.is_fresh_for(entrants)
   require waiting.size == entrants.size, 0 <= place < waiting.size + waiting.size % 2
   require every at, id in waiting { id < entrants.size and waiting.find(id) == at }
   require every id: Id { id >= entrants.size or waiting.find(id) is not none }
@@ -220,7 +218,7 @@ proof fn partners_are_mutual(pairing: Pairing, entrants: [Entrant], waiting: [Id
 
 // Any pairing with no rematch shows that the whole ranking can be paired afresh.
 proof fn at_the_start(pairing: Pairing, entrants: [Entrant], waiting: [Id]) {
-  require pairing.seats_everyone(entrants.size), pairing.has_no_rematch(entrants)
+  require pairing.is_fresh_for(entrants)
   require waiting.size == entrants.size, every id in waiting { id < entrants.size }
   require every id in 0..entrants.size { waiting.count(other => other == id) == 1 }
 
