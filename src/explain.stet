@@ -24,7 +24,7 @@ pub fn picture(game: Game, side: Side) -> List<Text> {
   symbols: List<Text> = field.squares.map(seen => {
     square = seen.seen_from(side)
     if game.places.find(square) is some(id) and side_of(id) == side { return "{number_of(id)}" }
-    copy symbol_for(game.outlook(side).sighting(square))
+    copy symbol_for(game.team_view(side).sighting(square))
   })
 
   rows_of(symbols, width)

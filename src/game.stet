@@ -139,7 +139,7 @@ fn Game.senses_of(self, id: RobotId) -> Senses {
   // Each robot rolls its own dice each turn, so that no program can disturb another robot's luck.
   var rng = random.stream(@seed, 1 + @turns_played * robot_count + id)
   Senses {
-    view: @outlook(side_of(id)).view_from(@places[id]),
+    view: @team_view(side_of(id)).view_from(@places[id]),
     memory: @robots[id].memory,
     carrying: @robots[id].carrying,
     turn: @turns_played + 1,
@@ -151,14 +151,14 @@ fn Game.senses_of(self, id: RobotId) -> Senses {
 }
 
 // All that one team can see of a game. It has nothing of the other team's but where its robots are.
-pub type Outlook { side: Side, field: read Field, places: [Square], chalk: [Chalk] }
+pub type TeamView { side: Side, field: read Field, places: [Square], chalk: [Chalk] }
   where places.size == robot_count, chalk.size == area
 
-pub fn Game.outlook(self, side: Side) -> Outlook {
-  Outlook { side, field: @field, places: @places, chalk: @chalk[Int(side)] }
+pub fn Game.team_view(self, side: Side) -> TeamView {
+  TeamView { side, field: @field, places: @places, chalk: @chalk[Int(side)] }
 }
 
-fn Outlook.view_from(self, place: Square) -> View {
+fn TeamView.view_from(self, place: Square) -> View {
   View(offset => {
     square = place.moved(@side, offset) else return Sighting { is_wall: true }
     seen = @sighting(square)
@@ -166,7 +166,7 @@ fn Outlook.view_from(self, place: Square) -> View {
   })
 }
 
-pub fn Outlook.sighting(self, square: Square) -> Sighting {
+pub fn TeamView.sighting(self, square: Square) -> Sighting {
   occupant: Occupant = match @places.find(square) {
     none => :nobody
     some(id) => if side_of(id) == @side { :friend } else { :rival }
