@@ -124,11 +124,12 @@ spec fn is_fresh(way: Pairing, matches: Matches, students: [Text]) -> Bool {
   }
 }
 
-// What the next draw would do with the showcase, given the programs that are in now.
-pub fn showcase_outlook(state: State) -> Outlook {
+// What the next draw would do with the showcase, or none if one of its two has no program in.
+pub fn showcase_outlook(state: State) -> Outlook? {
   students = state.programs.all().keys()
-  showcase = showcase_among(state, students) else return :no_program
-  pairing.outlook(students.map(student => entrant(state, student, students)), showcase)
+  showcase = try showcase_among(state, students)
+  entrants = students.map(student => entrant(state, student, students))
+  pairing.pair_with_showcase(entrants, showcase).outlook
 }
 
 // Returns none unless both of the showcase's students are among these.
@@ -148,7 +149,7 @@ fn pair_by_history(state: State, students: [Text], showcase: (Id, Id)?) -> Pairi
   prove pairing.histories_agree(entrants)
 
   if showcase is some(pair) {
-    pairing.pair_with_showcase(entrants, pair)
+    pairing.pair_with_showcase(entrants, pair).pairing
   } else {
     pairing.pair_as_usual(entrants)
   }

@@ -3,7 +3,10 @@
 // Avoiding rematches comes first, and similar records second. Going down the ranking, each student
 // gets the nearest opponent that still lets the rest be paired with the fewest rematches. A maximum
 // matching answers that exactly, so a pairing with no rematch is never missed.
-part proofs/pairing
+//
+// That's `pair_as_usual`. If the teacher has picked a showcase, `pair_with_showcase`, in
+// showcase_pairing.stet, decides between that and a pairing in which its two students meet.
+part showcase_pairing, proofs/pairing
 
 import graph
 
@@ -67,21 +70,8 @@ spec fn Pairing.is_fresh_for(self, entrants: [Entrant]) -> Bool {
   @seats_everyone(entrants.size) and @has_no_rematch(entrants)
 }
 
-// It has no rematch, and no other such pairing gives the bye to someone who has played more.
-spec fn Pairing.is_fair_to(self, entrants: [Entrant]) -> Bool {
-  @is_fresh_for(entrants) and every other: Pairing {
-    if other.is_fresh_for(entrants) and other.bye is some(id) and @bye is some(resting) {
-      entrants[id].matches_since_bye <= entrants[resting].matches_since_bye
-    }
-  }
-}
-
 spec fn is_owed_bye_before(one: Entrant, other: Entrant) -> Bool {
   not one.is_new and (other.is_new or one.matches_since_bye > other.matches_since_bye)
-}
-
-spec fn has_played_more(one: Entrant, other: Entrant) -> Bool {
-  not one.is_new and one.matches_since_bye > other.matches_since_bye
 }
 
 // The graph library says that its matching leaves nobody out whenever that's possible, but has no
@@ -134,107 +124,6 @@ pub fn pair_as_usual(entrants: [Entrant]) -> Pairing {
   }
 
   pair_among(entrants, waiting)
-}
-
-// Has the showcase's two students meet, and pairs the rest as usual. But if that would cost anyone
-// a needless rematch or a bye out of turn (NOTES.md's rules 3 and 9), it ignores the showcase.
-pub fn pair_with_showcase(entrants: [Entrant], showcase: (Id, Id)) -> Pairing {
-  claim result.seats_everyone(entrants.size)
-
-  // A showcase causes no rematch if any pairing at all, with it or without, has none.
-  claim if matching_is_exact() and histories_agree(entrants) {
-    every other: Pairing {
-      if other.is_fresh_for(entrants) { result.has_no_rematch(entrants) }
-    }
-  }
-
-  // Nor does it give someone the bye, if such a pairing gives it to one who has played more.
-  claim if matching_is_exact() and histories_agree(entrants) and result.bye is some(resting) {
-    every other: Pairing {
-      if other.is_fresh_for(entrants) {
-        other.bye is some(id) and not has_played_more(entrants[id], entrants[resting])
-      }
-    }
-  }
-
-  // The two meet if they can fairly, and if they don't, it's as though there were no showcase.
-  claim if matching_is_exact()
-      and histories_agree(entrants)
-      and every entrant in entrants { not entrant.is_new or entrant.matches_since_bye == 0 } {
-    every other: Pairing {
-      if other.is_fair_to(entrants) and other.pairs.has(showcase) { result.pairs.has(showcase) }
-    }
-  }
-
-  // It goes by the outlook.
-  claim if outlook(entrants, showcase) is :meets {
-    result.pairs.has(showcase)
-  } else {
-    result == pair_as_usual(entrants)
-  }
-
-  (wanted, usual) = (force_showcase(entrants, showcase), pair_as_usual(entrants))
-  if judge(entrants, wanted, usual) is :meets { wanted } else { usual }
-}
-
-// Whether a showcase's two students would meet, or else why they'd wait.
-pub type Outlook = meets | no_program | rematch | bye
-
-// What `pair_with_showcase` would do. Neither the entrants' order nor their points affect that, so
-// it can be told before the night's ties are broken, or the last night's matches are scored.
-pub fn outlook(entrants: [Entrant], showcase: (Id, Id)) -> Outlook {
-  judge(entrants, force_showcase(entrants, showcase), pair_as_usual(entrants))
-}
-
-fn judge(entrants: [Entrant], wanted: Pairing, usual: Pairing) -> Outlook {
-  is_needless_rematch = wanted.has_rematch(entrants) and not usual.has_rematch(entrants)
-  is_bye_out_of_turn = wanted.bye is some(resting)
-    and usual.bye is some(due)
-    and entrants[resting].matches_since_bye < entrants[due].matches_since_bye
-
-  if is_needless_rematch { :rematch } else if is_bye_out_of_turn { :bye } else { :meets }
-}
-
-// Pairs these two with each other, whatever that costs the rest.
-fn force_showcase(entrants: [Entrant], two: (Id, Id)) -> Pairing {
-  require two.0 != two.1, two.0 < entrants.size, two.1 < entrants.size
-
-  claim result.seats_everyone(entrants.size) and result.pairs.has(two)
-
-  // It does as well as any pairing of these two that has no rematch.
-  claim if matching_is_exact() and histories_agree(entrants) {
-    every other: Pairing {
-      if other.is_fresh_for(entrants) and other.pairs.has(two) {
-        result.has_no_rematch(entrants)
-          and if other.bye is some(id) and result.bye is some(resting) {
-            not is_owed_bye_before(entrants[id], entrants[resting])
-          }
-      }
-    }
-  }
-
-  var rest = ranking(entrants)
-  first = rest.find(two.0) else panic("every entrant is ranked")
-  second = rest.find(two.1) else panic("every entrant is ranked")
-  (low, high) = (min(first, second), max(first, second))
-  spec ranked = rest
-  _ = rest.remove(high)
-  _ = rest.remove(low)
-  prove every other: Pairing {
-    if other.is_fresh_for(entrants) and other.pairs.has(two) {
-      can_pair_afresh(entrants, rest) and if other.bye is some(id) { can_rest(entrants, rest, id) }
-    }
-  } by {
-    without_a_pair(other, entrants, ranked, low, high)
-  }
-
-  var pairing = pair_among(entrants, rest)
-  pairing.pairs.push(two)
-  pairing
-}
-
-fn Pairing.has_rematch(self, entrants: [Entrant]) -> Bool {
-  @pairs.any(((one, other)) => entrants[one].meetings[other] > 0)
 }
 
 fn ranking(entrants: [Entrant]) -> List<Id> {

@@ -188,34 +188,35 @@ test "a full class avoids rematches when the nearest opponent is always the wron
 }
 
 test "a showcase's two meet, and the rest are paired by rank" {
-  expect pair_with_showcase(class_of([0, 0]), (1, 0)).pairs == [(1, 0)]
-  expect pair_with_showcase(class_of([5, 4, 3, 2, 1, 0]), (0, 5)).pairs == [(1, 2), (3, 4), (0, 5)]
-  expect pair_with_showcase(class_of([4, 3, 2, 1, 0]), (0, 4))
+  expect pair_with_showcase(class_of([0, 0]), (1, 0)).pairing.pairs == [(1, 0)]
+  expect pair_with_showcase(class_of([5, 4, 3, 2, 1, 0]), (0, 5)).pairing.pairs
+    == [(1, 2), (3, 4), (0, 5)]
+  expect pair_with_showcase(class_of([4, 3, 2, 1, 0]), (0, 4)).pairing
     == Pairing { pairs: [(1, 2), (0, 4)], bye: 3 }
 }
 
 test "a showcase is ignored if it would give its two, or any others, a needless rematch" {
   class = class_of([3, 2, 1, 0], met: [each((0, 3), (1, 2))])
-  expect pair_with_showcase(class, (0, 3)).pairs == [(0, 1), (2, 3)]
+  expect pair_with_showcase(class, (0, 3)).pairing.pairs == [(0, 1), (2, 3)]
 }
 
 test "a showcase may add a rematch to a night that has to have one" {
   class = class_of([3, 2, 1, 0], met: [(0, 1), (0, 2), (0, 3), (1, 2)])
-  expect pair_with_showcase(class, (0, 3)).pairs == [(1, 2), (0, 3)]
+  expect pair_with_showcase(class, (0, 3)).pairing.pairs == [(1, 2), (0, 3)]
 }
 
 test "a showcase is ignored if one of its two is due the bye, unless another is equally due" {
   var class = class_of([2, 1, 0])
   class[2].matches_since_bye = 1
-  expect pair_with_showcase(class, (1, 2)).bye == 2
+  expect pair_with_showcase(class, (1, 2)).pairing.bye == 2
   class[0].matches_since_bye = 1
-  expect pair_with_showcase(class, (1, 2)).bye == 0
+  expect pair_with_showcase(class, (1, 2)).pairing.bye == 0
 }
 
 test "a showcase may leave the bye to a newcomer, if nobody has played since their own" {
   var class = class_of([2, 1, 0])
   class[2].is_new = true
-  expect pair_with_showcase(class, (0, 1)).bye == 2
+  expect pair_with_showcase(class, (0, 1)).pairing.bye == 2
 }
 
 // Works out by trying every pairing whether the two should meet, and who may then have the bye.
@@ -225,10 +226,9 @@ fn expect_fair_showcase(class: [Entrant], showcase: (Id, Id)) {
   rematches = fewest_rematches(class, rest) + min(class[showcase.0].meetings[showcase.1], 1)
   is_needless_rematch = rematches > 0 and fewest_rematches(class, everyone) == 0
   can_meet = not is_needless_rematch and longest_run(class, rest) >= longest_run(class, everyone)
-  expect outlook(class, showcase)
-    == if can_meet { :meets } else if is_needless_rematch { :rematch } else { :bye }
 
-  drawn = pair_with_showcase(class, showcase)
+  ShowcaseDraw { outlook, pairing: drawn } = pair_with_showcase(class, showcase)
+  expect outlook == if can_meet { :meets } else if is_needless_rematch { :rematch } else { :bye }
   expect can_meet == (drawn.pairs.has(showcase) or drawn.pairs.has((showcase.1, showcase.0)))
   if can_meet {
     expect drawn.pairs.count(((one, other)) => class[one].meetings[other] > 0) == rematches

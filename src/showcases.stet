@@ -5,7 +5,6 @@ import server/http { Request, Response, Staff }
 import server/verbs { Verbs }
 import ./accounts { StudentView }
 import ./nights
-import ./pairing { Outlook }
 import ./state { database, Showcase, State }
 
 pub fn add_routes(edit router: http.Router<Text>) {
@@ -17,7 +16,7 @@ pub fn add_routes(edit router: http.Router<Text>) {
 }
 
 data Pick is Json { students: [Text; 2] }
-data ShowcaseView is Json { students: List<StudentView>, outlook: Outlook }
+data ShowcaseView is Json { students: List<StudentView>, outlook: Text }
 
 fn view_of(state: State) -> ShowcaseView {
   students = error.found(state.showcase).students().map(id => {
@@ -25,7 +24,7 @@ fn view_of(state: State) -> ShowcaseView {
     StudentView { id, name: student.name }
   })
 
-  ShowcaseView { students, outlook: nights.showcase_outlook(state) }
+  ShowcaseView { students, outlook: nights.showcase_outlook(state)?.name else "no_program" }
 }
 
 fn pick(teacher: Staff<Text>, request: Request, form: Pick) -> Response {
