@@ -42,7 +42,7 @@ pub type State {
 
   pub showcase: Showcase? = none,
 
-  // This tells a start whether the password has changed, since an account's own hash can't be read.
+  // This tells a start whether the password has changed. teacher.stet says why it's needed.
   pub teacher_password_hash: Text? = none,
 }
 

@@ -11,10 +11,6 @@ import ./state { database, teacher_role }
 // If a setting is missing or can't be used, no account changes.
 pub fn set_up() {
   name = Env.get("TEACHER_NAME")?.exact_bytes().into_text() else ""
-  if name.is_empty() {
-    return warn(config.invalid("TEACHER_NAME", "it isn't set, or isn't UTF-8"))
-  }
-
   update_login(name) catch e {
     problem = match e.server_kind() {
       :bad_name => config.invalid("TEACHER_NAME", "no account can have that name")
@@ -22,26 +18,43 @@ pub fn set_up() {
       else => e
     }
 
-    // Going on after any other failure would keep a login that the teacher has just replaced.
-    if problem.cause is not :setting { fail problem }
-    if database.members().list().items.is_empty() { fail problem } else { warn(problem) }
+    if refuses_start(problem, is_named: not name.is_empty()) { fail problem }
+    Log.line("WARNING: the teacher's login wasn't set. {problem}")
   }
 }
 
-fn warn(problem: error.Error) {
-  Log.line("WARNING: the teacher's login wasn't set. {problem}")
+// Whether a login that couldn't be set stops the server from starting, or is only warned of.
+fn refuses_start(problem: error.Error, is_named: Bool) -> Bool {
+  // After a failure such as the disk's, going on would keep a login that the teacher has replaced.
+  if problem.cause is not :setting { return true }
+
+  // A slip in a setting shouldn't stop a class that's under way. But a server with no accounts has
+  // no earlier login to fall back on, so it starts only if it wasn't asked for a teacher.
+  has_no_accounts = database.members().list().items.is_empty()
+  has_no_accounts and is_named
 }
 
+// The password is hashed twice, since neither hash can do the other's job.
+// - `State.teacher_password_hash` is a text that the next start can compare with its setting, so
+//   that an unchanged login keeps its tokens. An account can't be made from it.
+// - The account takes a `PasswordHash`, which can't be read back or compared.
 fn update_login(name: Str) {
+  if name.is_empty() {
+    fail config.invalid("TEACHER_NAME", "it isn't set, or isn't UTF-8")
+  }
+
+  // This comes first, since it's what reports a missing or unusable password as a bad setting.
   saved_hash = database.state().teacher_password_hash
   hash = hash_of_setting(saved_hash)
   if hash == saved_hash and database.members().by_name(name)?.role == teacher_role { return }
 
+  // That call never hands over the password, so it's read again.
   secret = settings.secret("TEACHER_PASSWORD") else panic("it has just been hashed")
-  password = members.hash_password(secret.expose(), database)
+  account_hash = members.hash_password(secret.expose(), database)
   database.change(rules.no_caller(), (state, tx) => {
+    // A login that has leaked has to be replaceable even when memory is short or the disk is full.
     tx.allow_when_full()
-    replace_teachers(edit tx, name, password)
+    replace_teachers(edit tx, name, account_hash)
     state.teacher_password_hash = hash
   })
 }
