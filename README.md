@@ -41,8 +41,8 @@ This joins two students, gives each [a program](examples/forager.txt), and plays
 | | `GET /program`, `DELETE /program` | Shows it, or withdraws it to sit nights out |
 | | `GET /results` | Their nights, newest first |
 | | `GET /results/:night` | The score, the program's problems, and its rules that never ran |
-| | `GET /results/:night/games/:game` | The replay of game 1 or 2 |
-| | `GET /results/:night/games/:game/turns/:turn/robots/:robot` | One decision: what the robot knew, and why each rule was skipped or fired |
+| | `GET /results/:night/games/:number` | The replay of game 1 or 2 |
+| | `GET /results/:night/games/:number/turns/:turn/robots/:robot` | One decision: what the robot knew, and why each rule was skipped or fired |
 | | `POST /practice` | Plays the body at once, without saving it as their program |
 | | `GET /practice`, `GET /practice/:practice` | Their practices, newest first, or one's report |
 | | `GET /practice/:practice/matches/:match/games/…` | A practice's replays and decisions, as for a night |

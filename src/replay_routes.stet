@@ -8,26 +8,28 @@ import ./practice { MatchNumber }
 import ./replays { Explanation, Recording, Replay, RobotNumber, TurnNumber }
 import ./state { database, State }
 
+// `:place` is a match's number, and `:number` is a game's. Clients see those names, in the 404 for
+// a value that doesn't fit, so renaming them would change the API.
 pub fn add_routes(edit router: http.Router<Text>) {
-  router.read("GET /results/:night/games/:game", own_night_replay)
-  router.read("GET /results/:night/games/:game/turns/:turn/robots/:robot", own_night_decision)
-  router.read("GET /students/:student/results/:night/games/:game", student_night_replay)
+  router.read("GET /results/:night/games/:number", own_night_replay)
+  router.read("GET /results/:night/games/:number/turns/:turn/robots/:robot", own_night_decision)
+  router.read("GET /students/:student/results/:night/games/:number", student_night_replay)
   router.read(
-    "GET /students/:student/results/:night/games/:game/turns/:turn/robots/:robot",
+    "GET /students/:student/results/:night/games/:number/turns/:turn/robots/:robot",
     student_night_decision,
   )
 
-  router.read("GET /practice/:practice/matches/:match_number/games/:game", own_practice_replay)
+  router.read("GET /practice/:practice/matches/:place/games/:number", own_practice_replay)
   router.read(
-    "GET /practice/:practice/matches/:match_number/games/:game/turns/:turn/robots/:robot",
+    "GET /practice/:practice/matches/:place/games/:number/turns/:turn/robots/:robot",
     own_practice_decision,
   )
   router.read(
-    "GET /students/:student/practice/:practice/matches/:match_number/games/:game",
+    "GET /students/:student/practice/:practice/matches/:place/games/:number",
     student_practice_replay,
   )
   router.read(
-    "GET /students/:student/practice/:practice/matches/:match_number/games/:game/turns/:turn/robots/:robot",
+    "GET /students/:student/practice/:practice/matches/:place/games/:number/turns/:turn/robots/:robot",
     student_practice_decision,
   )
 }
@@ -69,20 +71,20 @@ fn own_night_replay(
   caller: SignedIn<Text>,
   request: Request,
   night: Int,
-  game: GameNumber,
+  number: GameNumber,
 ) -> Replay {
-  replay(request, :student(caller), :night(night, game))
+  replay(request, :student(caller), :night(night, number))
 }
 
 fn own_night_decision(
   caller: SignedIn<Text>,
   request: Request,
   night: Int,
-  game: GameNumber,
+  number: GameNumber,
   turn: TurnNumber,
   robot: RobotNumber,
 ) -> Explanation {
-  decision(request, :student(caller), :night(night, game), turn, robot)
+  decision(request, :student(caller), :night(night, number), turn, robot)
 }
 
 fn student_night_replay(
@@ -90,9 +92,9 @@ fn student_night_replay(
   request: Request,
   student: Str,
   night: Int,
-  game: GameNumber,
+  number: GameNumber,
 ) -> Replay {
-  replay(request, :teacher(teacher, student), :night(night, game))
+  replay(request, :teacher(teacher, student), :night(night, number))
 }
 
 fn student_night_decision(
@@ -100,33 +102,33 @@ fn student_night_decision(
   request: Request,
   student: Str,
   night: Int,
-  game: GameNumber,
+  number: GameNumber,
   turn: TurnNumber,
   robot: RobotNumber,
 ) -> Explanation {
-  decision(request, :teacher(teacher, student), :night(night, game), turn, robot)
+  decision(request, :teacher(teacher, student), :night(night, number), turn, robot)
 }
 
 fn own_practice_replay(
   caller: SignedIn<Text>,
   request: Request,
   practice: Int,
-  match_number: MatchNumber,
-  game: GameNumber,
+  place: MatchNumber,
+  number: GameNumber,
 ) -> Replay {
-  replay(request, :student(caller), :practice(practice, match_number, game))
+  replay(request, :student(caller), :practice(practice, place, number))
 }
 
 fn own_practice_decision(
   caller: SignedIn<Text>,
   request: Request,
   practice: Int,
-  match_number: MatchNumber,
-  game: GameNumber,
+  place: MatchNumber,
+  number: GameNumber,
   turn: TurnNumber,
   robot: RobotNumber,
 ) -> Explanation {
-  decision(request, :student(caller), :practice(practice, match_number, game), turn, robot)
+  decision(request, :student(caller), :practice(practice, place, number), turn, robot)
 }
 
 fn student_practice_replay(
@@ -134,10 +136,10 @@ fn student_practice_replay(
   request: Request,
   student: Str,
   practice: Int,
-  match_number: MatchNumber,
-  game: GameNumber,
+  place: MatchNumber,
+  number: GameNumber,
 ) -> Replay {
-  replay(request, :teacher(teacher, student), :practice(practice, match_number, game))
+  replay(request, :teacher(teacher, student), :practice(practice, place, number))
 }
 
 fn student_practice_decision(
@@ -145,16 +147,10 @@ fn student_practice_decision(
   request: Request,
   student: Str,
   practice: Int,
-  match_number: MatchNumber,
-  game: GameNumber,
+  place: MatchNumber,
+  number: GameNumber,
   turn: TurnNumber,
   robot: RobotNumber,
 ) -> Explanation {
-  decision(
-    request,
-    :teacher(teacher, student),
-    :practice(practice, match_number, game),
-    turn,
-    robot,
-  )
+  decision(request, :teacher(teacher, student), :practice(practice, place, number), turn, robot)
 }

@@ -1,5 +1,5 @@
 import server/scenarios { kill, start }
-import ./classroom { enter, id_of, log_in, play_night, with_server }
+import ./classroom { enroll, enter, id_of, log_in, play_night, with_server }
 import ./parser { parse }
 import ./practice { forager }
 import ./samples { gatherer, idler, wanderer }
@@ -58,6 +58,24 @@ test "a replay outlasts the opponent's removal, but not their name" with scenari
     expect ann.get("/results/1/games/1").body
       == replay.body.replace(`"opponent":"bo"`, `"opponent":"a former student"`)
     expect teacher.get("{his}/results/1/games/1").status() == 404
+  })
+}
+
+test "a 404 names the part of the path that doesn't fit" with scenarios {
+  with_server(() => {
+    (ann, teacher) = (enroll("ann"), log_in("teacher"))
+    for (reader, root) in [(ann, ""), (teacher, "/students/{id_of(teacher, "ann")}")] {
+      for (game, field) in [
+        ("/results/1/games/3", "number"),
+        ("/practice/1/matches/1/games/3", "number"),
+        ("/practice/1/matches/21/games/1", "place"),
+      ] {
+        for rest in ["", "/turns/1/robots/1"] {
+          reply = reader.get("{root}{game}{rest}")
+          expect reply.status() == 404 and reply.text_at("field") == field
+        }
+      }
+    }
   })
 }
 
