@@ -1,42 +1,65 @@
 # Robots Between Classes
 
-An HTTP service that runs a nightly tournament for one class. Each student writes a short list of
-rules for a team of three berry-gathering robots. At two each morning the service checks the
-programs, pairs students with similar records and plays the matches. Students get replays that show
-which rule fired, and the teacher sees the rules that never ran. Students can also
-[practise](#practising) at any time, and the teacher can
-[pick a match to show in class](#picking-a-match-to-show-in-class).
+This is an HTTP service that runs a nightly tournament for one class of beginning programmers. Each
+student writes [a short list of rules](#the-rules-that-you-write) for a team of three
+berry-gathering robots. At two each morning the service checks the programs, pairs students with
+similar records and plays the matches. Students get replays that show which rule fired, and the
+teacher sees the rules that never ran. Students can also [practise](#practising) at any time, and
+the teacher can [pick a match to show in class](#picking-a-match-to-show-in-class). The last section
+says [what's proved, and what's only tested](#whats-proved-and-whats-only-tested).
 
-## Running it
+## Playing a first night
+
+You need `stet`, bash, curl 7.82 or later, and python3. Run all of this in one terminal, from the
+project's top folder. First build the server, and start it in the background on throwaway data:
 
     stet build
-    CLASS_CODE=blackberry-jam TEACHER_NAME=teacher TEACHER_PASSWORD='a long password' tmp/main
+    data=$(mktemp -d)
+    CLASS_CODE=blackberry-jam TEACHER_NAME=teacher TEACHER_PASSWORD='a long password' \
+      DATA=$data/class tmp/main >$data/log 2>&1 &
+    server=$! url=127.0.0.1:8080
+    curl -s --retry 10 --retry-connrefused -o /dev/null $url/healthz
 
-Students need `CLASS_CODE` to join. `TIME_ZONE` is a name such as Europe/Berlin, and is UTC if it's
-unset. `HOST`, `PORT` and `DATA` are 127.0.0.1, 8080 and data/ unless you set them.
+Ann and Bo join, and each saves a program. Ann's is [the example forager](examples/forager.txt), and
+Bo's never picks a berry. The teacher then plays a night at once, without waiting for two o'clock:
 
-This joins two students, gives each [a program](examples/forager.txt), and plays a night at once:
+    field() { python3 -c 'import json, sys; print(json.load(sys.stdin)[sys.argv[1]])' $1; }
+    sign_in() { echo "Authorization: Bearer $(curl -s $url/$1 --json "{$2}" | field token)"; }
+    password='"password": "a long password"' code='"class_code": "blackberry-jam"'
+    ann=$(sign_in join "\"name\": \"ann\", $password, $code")
+    bo=$(sign_in join "\"name\": \"bo\", $password, $code")
+    teacher=$(sign_in login "\"name\": \"teacher\", $password")
 
-    url=127.0.0.1:8080
-    token() { python3 -c 'import json, sys; print(json.load(sys.stdin)["token"])'; }
-    for name in bo ann; do
-      form='{"name": "'$name'", "password": "a long password", "class_code": "blackberry-jam"}'
-      student="Authorization: Bearer $(curl -s $url/join --json "$form" | token)"
-      curl -s $url/program -T examples/forager.txt -H "$student"
-    done
+    curl -s -o /dev/null $url/program -X PUT --data-binary @examples/forager.txt -H "$ann"
+    curl -s -o /dev/null $url/program -X PUT --data-binary $'always wait\nalways pick' -H "$bo"
+    curl -s -o /dev/null $url/nights -X POST -H "$teacher"; sleep 2
 
-    form='{"name": "teacher", "password": "a long password"}'
-    teacher="Authorization: Bearer $(curl -s $url/login --json "$form" | token)"
-    curl -s -X POST $url/nights -H "$teacher"; sleep 2
+Now see who won, which of Bo's rules never ran, and what his first robot did on turn 9:
 
-    curl -s $url/results/1/games/1 -H "$student" | python3 -m json.tool
-    curl -s $url/results/1/games/1/turns/9/robots/2 -H "$student" | python3 -m json.tool
-    curl -s $url/nights/1 -H "$teacher" | python3 -m json.tool
+    curl -s $url/standings -H "$ann" | field standings
+    curl -s $url/results/1 -H "$bo" | field never_ran
+    curl -s $url/results/1/games/1/turns/9/robots/1 -H "$bo" | field steps
+
+That prints:
+
+    [{'name': 'ann', 'points': 2, 'won': 1, 'drew': 0, 'lost': 0, 'byes': 0}, {'name': 'bo', 'points': 0, 'won': 0, 'drew': 0, 'lost': 1, 'byes': 0}]
+    [{'line': 2, 'text': 'always pick', 'why': 'never_reached'}]
+    [{'line': 1, 'rule': 'always wait', 'verdict': 'Fired.'}]
+
+A whole game's replay, at `/results/1/games/1`, has a picture of each of its 100 turns. The examples
+below go on in the same terminal. When you're done, stop the server with `kill $server`.
+
+For a real class, choose your own `CLASS_CODE`, which students need to join, and your own password.
+`DATA` is the folder that keeps the class's data, and is data/ if it's unset. `TIME_ZONE` is a name
+such as Europe/Berlin, and is UTC if it's unset. `HOST` and `PORT` are 127.0.0.1 and 8080 unless you
+set them.
+
+## The requests
 
 | Who | Request | What it does |
 |-|-|-|
 | Anyone | `POST /join`, `POST /login` | Returns a bearer token |
-| Signed in | `POST /logout`, `GET /standings` | |
+| Signed in | `POST /logout`, `GET /standings` | Ends that token, or shows the class's table |
 | Student | `PUT /program` | Saves the body as their program, and lists its problems |
 | | `GET /program`, `DELETE /program` | Shows it, or withdraws it to sit nights out |
 | | `GET /results` | Their nights, newest first |
@@ -70,20 +93,19 @@ and its teammates as `F`, and `chalk` has its team's marks. `ground` leaves out 
 
 ## Practising
 
-One match can't tell you whether a change helped, so try it over many. With `$url` and `$student` as
-above, this plays a program against the sample forager, and then against the one that you've saved:
+One match can't tell you whether a change helped, so try it over many. Here Ann plays a changed
+program against the forager, and then against the one that she has saved. She counts her wins, and
+looks at one decision:
 
-    cp examples/forager.txt mine.txt    # Now change it.
-    curl -s $url/practice --data-binary @mine.txt -H "$student" | python3 -m json.tool
-    curl -s "$url/practice?opponent=saved&matches=20" --data-binary @mine.txt -H "$student"
-
-    curl -s $url/practice -H "$student"
-    curl -s $url/practice/1/matches/3/games/1 -H "$student" | python3 -m json.tool
-    curl -s $url/practice/1/matches/3/games/1/turns/9/robots/2 -H "$student" | python3 -m json.tool
+    sed 's/dice > 3/dice > 1/' examples/forager.txt >$data/mine.txt
+    curl -s $url/practice --data-binary @$data/mine.txt -H "$ann" | field won
+    curl -s "$url/practice?opponent=saved&matches=20" --data-binary @$data/mine.txt -H "$ann" |
+      field won
+    curl -s $url/practice/1/matches/3/games/1/turns/9/robots/2 -H "$ann" | field outcome
 
 | In the query | Can be | If it's left out |
 |-|-|-|
-| `opponent` | `forager` ([the sample](examples/forager.txt)), `idle` (`always wait`), or `saved` (your own saved program, or 409 if you have none) | `forager` |
+| `opponent` | `forager` ([the example](examples/forager.txt)), `idle` (`always wait`), or `saved` (your own saved program, or 409 if you have none) | `forager` |
 | `matches` | 1 to 20 | 10 |
 | `field` | The first match's field. Each later match takes the next, up to 9,999 | 1 |
 
@@ -133,19 +155,22 @@ older ones stay until the server tidies its files. Removing a student deletes th
 ### Picking a match to show in class
 
 A replay makes a good lesson when the two programs take different approaches, so you can ask for
-that match, as the showcase. With `$url` and `$teacher` as above:
+that match, as the showcase. This picks the first two students in the class, and plays a night:
 
-    curl -s $url/students -H "$teacher"    # Set $one and $other to two of these ids.
-    curl -s -X PUT $url/showcase --json '{"students": ["'$one'", "'$other'"]}' -H "$teacher"
+    ids=$(curl -s $url/students -H "$teacher" |
+      python3 -c 'import json, sys; print(*(s["id"] for s in json.load(sys.stdin)["students"]))')
+    read one other _ <<<"$ids"
+    pick="{\"students\": [\"$one\", \"$other\"]}"
+    curl -s $url/showcase -X PUT --json "$pick" -H "$teacher" | field outlook    # meets
 
-    curl -s -X POST $url/nights -H "$teacher"; sleep 2    # Or wait for the night at two.
-    curl -s $url/showcase -H "$teacher"                   # This is 404 once they've been drawn.
-    curl -s $url/students/$one/results/2/games/1 -H "$teacher"    # The replay, if that was night 2
+    curl -s -o /dev/null $url/nights -X POST -H "$teacher"; sleep 2    # Or wait until two.
+    curl -s $url/students/$one/results/2/games/1 -H "$teacher" | field opponent    # bo
 
 The two meet on the next night that's drawn, and the bye and the other pairs are settled among the
-rest. It's an ordinary match that counts, and students can't see that you picked it. There's one
-showcase at a time, so a new pick replaces it. `DELETE /showcase` cancels it, and so does removing
-either student. Anything but two different ids gets 400, and an id that isn't a student's gets 404.
+rest. It's an ordinary match that counts, and students can't see that you picked it. Once it's
+drawn, `GET /showcase` gets 404. There's one showcase at a time, so a new pick replaces it.
+`DELETE /showcase` cancels it, and so does removing either student. Anything but two different ids
+gets 400, and an id that isn't a student's gets 404.
 
 **A showcase may have to wait** for a later night. `GET /showcase` then still has it, and the night
 is drawn as though there were none. So look at the `outlook` in the reply to `PUT /showcase` or
@@ -233,109 +258,87 @@ A result, the teacher's report and a practice list the rules that `never_ran`, e
 | `never_reached` | Was never looked at, since every turn ended above it |
 | `never_true` | Was looked at, and never fitted |
 
-## What's proved, and what isn't
+## What's proved, and what's only tested
 
-### Proved, for every program and field
-- Reading a program and playing a turn never crash or run forever. A robot makes at most 20 checks
-  for each line of its program, and a game stops after 100 turns. A match ends too, and could crash
-  only in making its field or in counting its rules and forfeits, which are only tested.
-- A robot loses its turn for just the mistakes listed above. Otherwise it makes the notes and takes
-  the ending of the first rule that fits ([src/rulebook.stet](src/rulebook.stet)). `move toward` and
-  `move randomly` either wait or try a free square. Which they choose, how the program's text is
-  read, and what the robot senses are only tested.
-- Each robot decides by its own team's program, from the game as the turn began. Then they all
-  move, pick, drop, chalk and score by rules that take no account of their order, and nothing else
-  changes ([src/turn_rules.stet](src/turn_rules.stet)).
-- No two robots are ever on the same square, and no turn makes or loses a berry.
-- A robot that forfeits keeps its square, its numbers and its berries, and the berries and chalk
-  under it stay as they were. The others fare just as if it had waited.
-- The score that's saved for a student is what the program that they entered that night delivered,
-  from the west in one game and from the east in the other, on one field. Who was drawn first makes
-  no difference to either total, and the win is filed under whoever has the larger. Adding up the
-  standings, and the result that a reply shows, are only tested.
-- Your robots' turns and your picture of the field depend on the actions that your rival's robots
-  choose, and not on the rules, numbers, chalk or forfeits behind them. That the server's replies
-  keep those secret is only tested.
-- A practice match's score is what its two programs deliver from both sides of its field, and later
-  matches don't change it. That the programs and the field are those that were asked for, and that
-  a replay opens that match, are only tested.
-- The `saved` opponent that's looked up for a student is their own saved program.
-- `PUT /program` saves nothing unless a rule, readable or not, was found in the body. Which lines
-  count as blank or as comments, and that a practice is refused too, are only tested.
+`stet prove` checks what's proved, for every input, and `stet test --thorough --scripts` runs the
+tests. A proof may suppose these things, which aren't proved themselves:
+- **The store** keeps its tables and indexes as its authors say.
+- **The matching,** which comes from a graph library, pairs everyone whenever that's possible, and
+  the server reads it correctly. That's tested on graphs of up to 100.
+- **The handover** is right: the step that chooses the pairs is given the showcase and each
+  student's count of matches, and its choice is the one that's saved. That's tested.
 
-### Proved of the pairing
-**These suppose that the graph library finds a way to pair everyone whenever there is one,** and
-that the server reads its answer correctly. That's only tested, on graphs of up to 100.
-- A night has no rematch if the students with a program could be paired with none, given all the
-  saved matches. That holds with a showcase too.
-- The next three are proved of the step that chooses the pairs, and not of the night that's saved.
-  It's only tested that this step is given the showcase and each student's count of matches, and
-  that its choice is the one that's saved.
-  - With or without a showcase, nobody gets the bye ahead of an entrant who has played more matches
-    since their own, if that entrant's bye would leave the night with no rematch.
-  - A showcase's two are paired if they can meet on a night with no rematch and no bye out of turn.
-    If they aren't paired, the pairs and the bye are as they'd be with no showcase.
-  - The two are paired if the outlook is `meets`, and otherwise the night is paired as with no
-    showcase. That's for an outlook taken from the same records, with ties broken the same way.
+These are the rules that must always hold, numbered as in [NOTES.md](NOTES.md).
 
-### Proved of the saved data
-These, and the rule about rematches above, take the store's tables and indexes on trust. They're
-about what a change saves. That drawing a night or saving a score never crashes is only tested.
-- No route or job breaks these rules, which are also checked at every change:
-  - Each program is entered in a new night as it stands, and gets one match or the bye. That nobody
-    else is entered, such as a student who has withdrawn or been removed, is only tested.
-  - No night is drawn until every earlier match has its score.
-  - Once a night is drawn, its pairs, its bye and each program that was entered stay as they are.
-  - A match is drawn with no score, and its score never changes once it's saved. The job that plays
-    a match keeps that by checking, on every call, that it has no score yet.
-  - Students enroll themselves, and only the teacher removes them.
-  - Only someone in the class has a program.
-  - Only its student changes a program, unless the teacher removes them from the class.
-  - A change that saves a practice changes no student, program, night, entry, match or showcase.
-  - Only its student adds a practice. It never changes, and stays until they have the one that's
-    numbered 20 higher, or are removed. A removed student has no practices left.
-  - The change that draws a showcase's match ends the showcase, and any other night leaves it as it
-    is. Apart from that, only the teacher changes it.
-  - Both of a showcase's students are in the class, so it can't outlast the removal of either.
-- Every match belongs to a night and has both its programs, in any data that this server wrote.
+1. **No two robots share a square, and none gains by being first.**
+   - Proved: No two are ever on one square. Each decides from the game as the turn began, and then
+     all act by [rules that ignore their order](src/turn_rules.stet).
+   - Only tested: What a robot senses is what's around it.
+2. **A faulty or endless program costs only its own robot's turn.**
+   - Proved: Reading a program and playing a turn never crash, and every match ends. A robot loses
+     its turn for [just the mistakes listed above](src/rulebook.stet). It then keeps its square,
+     numbers and berries, and the others fare as if it had waited.
+   - Only tested: A program's text is read as described. Making a field, counting rules and
+     forfeits, drawing a night and saving a score never crash.
+3. **There's no needless rematch.**
+   - Proved, supposing the store and the matching: With or without a showcase, a night has no
+     rematch if its entrants could be paired with none.
+   - Only tested: Otherwise, a night with no showcase has the fewest rematches.
+4. **Each program gets one match or the bye, counted once.**
+   - Proved, supposing the store: Each program is entered as it stands, and gets one match or the
+     bye. A night's draw never changes.
+   - Checked on every call: A match that has its score isn't scored again.
+   - Only tested: Nobody else is entered, the standings add up, and a night survives a crash.
+5. **A match is played from both sides.**
+   - Proved, supposing the store: A saved score is what that night's program delivered from both
+     sides of one field, whoever was drawn first. The win is filed under the larger total.
+   - Only tested: A reply shows that result.
+6. **Replays and reports show the games that were scored.**
+   - Proved, supposing the store: A night's programs and a kept practice never change. A practice's
+     scores are what its two programs deliver from both sides of each field.
+   - Checked on every call: A replay ends with the saved score, or it isn't shown.
+   - Only tested: A practice uses the programs and fields that were asked for. A replay opens the
+     right match, tells it correctly, and agrees with `never_ran` and `lost_turns`.
+     [Old matches](src/golden/matches.txt) play as they did.
+7. **My program and practices are private.**
+   - Proved, supposing the store: Only I add my practices or change my program, unless I'm removed.
+     The `saved` opponent that's looked up for me is my own. My robots' turns and my picture of the
+     field depend on my rival's actions, and not on the rules, numbers or chalk behind them.
+   - Only tested: No reply gives those away, or shows a classmate my program or practices. How long
+     a replay takes does depend on the rival's program.
+8. **I'm paired by my whole record.**
+   - Proved, supposing the store: No night is drawn until every earlier match has its score.
+   - Only tested: I get the nearest opponent by points a night.
+9. **The bye goes in turn.**
+   - Proved, supposing the matching and the handover: Nobody gets it ahead of an entrant who has
+     played more since their own, if that entrant's bye would leave the night with no rematch.
+   - Only tested: It goes to the right one among equals, and when a rematch can't be avoided.
+10. **Practice never touches the tournament.**
+    - Proved, supposing the store: A change that saves a practice changes no student, program,
+      night, match or showcase.
+    - Only tested: The standings, the pairing and the bye take no account of practices.
+11. **A showcase stays until it's used, and is used once.**
+    - Proved, supposing the store: The night that draws its match ends it, and any other night leaves
+      it. It can't outlast the removal of either student.
+    - Proved, supposing the matching and the handover: The two are paired if they can meet with no
+      rematch that night and no bye out of turn.
+    - Only tested: It outlasts a crash or a third student's removal, and can go ahead on a night
+      that has to have a rematch.
+12. **Only the teacher sees or changes the showcase.**
+    - Proved, supposing the store: Only the teacher changes it, apart from its ending at the draw.
+    - Only tested: No student is shown it.
+13. **The outlook foretells the draw.**
+    - Proved, supposing the handover, and the same records and tie-breaks: The two are paired if the
+      outlook is `meets`, and otherwise the night is paired as with no showcase.
+    - Only tested: Ties and unfinished matches make no difference, and a reply's reason is right.
+14. **A body with no rules never replaces my program.**
+    - Proved: `PUT /program` saves nothing unless a rule, readable or not, was found in the body.
+    - Only tested: The right lines count as blank or as comments, and a practice is refused too.
+15. **Only the teacher's latest login has a teacher's rights.**
+    - Only tested: This holds over restarts, joins, removals and disk faults. None of it is proved.
 
-### Only checked as the server runs
-- A class has at most 100 students.
-- A replay ends with the score that was saved, or it isn't shown.
-
-### Only tested
-- That a night with no showcase has the fewest rematches when some can't be avoided. This is
-  compared with trying every pairing for up to ten students, and with a count made by algebra for up
-  to 100.
-- That students get the nearest opponent by points a night, who gets the bye among equals or when a
-  rematch can't be avoided, and the standings. Seasons of up to 18 nights, in which students join
-  late, sit out and are removed, are compared with a plain model.
-- That a showcase goes ahead on a night that has to have a rematch, unless the bye would be out of
-  turn. It may then add more rematches. This is compared with trying every pairing for up to eight
-  students.
-- That a showcase is drawn just when the `outlook` in its reply was `meets`, however ties are broken
-  and unfinished matches end, and which reason it gives otherwise.
-- That only the teacher's latest login has a teacher's rights. Runs of restarts, joins and removals
-  are compared with a plain model, and a start that changes the login is tried with faults.
-- A showcase's replies and refusals, that students aren't shown it, that the rest are paired by
-  rank, and that it outlasts a crash or the removal of a third student.
-- How a program's text is read, what a robot senses, which free square it chooses, and making the
-  field.
-- The count of a student's forfeits, the rules and sentences in a replay, and that the rules
-  reported as never run are those that no replay shows firing, with the `why` that the replays show.
-- That a replay cuts long rules and is under 500 KB, and that a decision's `ground` is the field
-  around the robot, for generated programs.
-- That no reply has another student's rules, numbers or chalk. Replays are compared for generated
-  pairs of rivals that act alike, and the server's replies for one such pair. The compiler limits
-  which functions open a stored program, but a replay has to open both. How long a replay takes does
-  depend on the rival's program.
-- That old matches still replay. [57 matches](src/golden/matches.txt) are pinned turn for turn. They
-  use every word of the language, every kind of forfeit, and 20 lines that can't be read.
-- That standings, pairing and the bye take no account of practices, that no reply shows a practice
-  to a classmate, and a practice's numbering, refusals and survival of a crash.
-- A practice's report. For generated programs, its scores, lost turns and rules that never ran are
-  compared with a count from its replays.
-- That the largest practice takes under 10 seconds, and that a classmate waits under 2 and a full
-  night finishes while one student keeps 40 of them waiting.
-- The schedule, the refusals while a night is being played, crashes and disk faults in the middle of
-  one, and a full class of 100 with the slowest programs, whose night takes under a minute.
+It's also proved that a robot that doesn't lose its turn follows the first rule that fits, and that
+no turn makes or loses a berry. Supposing the store, it's proved that students enroll themselves,
+that only the teacher removes them, and that only those in the class have programs or practices. The
+limit of 100 students is checked at every change. Treat the rest as only tested, including the
+schedule, which free square a robot chooses, and a full class's night taking under a minute.
